@@ -1,0 +1,3 @@
+# The Scribbling Needles
+
+A game of amateur seismology, played over plain lines of text. SPEC.md has the brief.

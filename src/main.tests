@@ -1,0 +1,83 @@
+// These tests run the real main on a simulated network, disk and clock.
+import tasks
+import server/scenarios { power_loss, send_sigterm, set_disk_fault, start, write_bytes }
+import ./help
+
+with scenarios
+
+fn with_server(scenario: fn()) {
+  scenarios.run(main, settings: ["--listen", "127.0.0.1:8090"], scenario)
+}
+
+// Sends a line on the named connection, which stays open, and returns what comes back, apart from
+// the welcome.
+fn send(connection: Str, line: Str) -> Text {
+  reply = write_bytes(connection, "{line}\n", 2s).bytes().utf8_lossy()
+  reply.trim_prefix("{help.welcome}\n\n").trim_end()
+}
+
+// Joins on a connection of the same name, and returns the command that signs in again.
+fn join(name: Str) -> Text {
+  send(name, "join {name}").lines().last() else panic("no reply")
+}
+
+test "an observer's key still works after a power failure" {
+  with_server(() => {
+    login = join("ann")
+    power_loss()
+    start([])
+    expect send("later", login) == "Welcome back, ann."
+    expect send("later", "join bob") == "! You're signed in already."
+  })
+}
+
+test "a wrong key closes the connection" {
+  with_server(() => {
+    _ = join("ann")
+    reply = write_bytes("thief", "login {each("ann", "nobody")} 1234\nhelp\n", 1s)
+    expect reply.bytes().ends_with("! That name and key don't match.\n\n")
+    expect reply.is_closed()
+  })
+}
+
+test "when several ask for a name at once, one gets it" {
+  with_server(() => {
+    replies = simulate(only: [], () => tasks.map_index(3, i => send("client-{i}", "join ann")))
+    expect replies.count(reply => reply.starts_with("Welcome, ann.")) == 1
+    expect replies.count(reply => reply == "! That name is taken.") == 2
+  })
+}
+
+test "one address can't take all the names" {
+  with_server(() => {
+    for i in 0..30 { expect join("ann{i}").starts_with("login") }
+    expect join("bob").starts_with("! Too many observers")
+  })
+}
+
+test "a typo is forgiven, unless it's the first line" {
+  with_server(() => {
+    expect send("ann", "help").contains("join NAME")
+    expect send("ann", "hlep") == "! That isn't a command. Try: help"
+
+    expect write_bytes("stranger", "EHLO there\njoin ann\n", 1s).is_closed()
+    expect join("ann").starts_with("login")
+  })
+}
+
+test "a change that can't be saved isn't confirmed" {
+  with_server(() => {
+    set_disk_fault(:full)
+    expect join("ann") == "! The server couldn't do that just now. Try again later."
+    set_disk_fault(:ok)
+    expect join("ann").starts_with("login")
+  })
+}
+
+test "a shutdown says goodbye to an idle player" {
+  with_server(() => {
+    _ = join("ann")
+    send_sigterm()
+    expect write_bytes("ann", "", 1s).bytes() == "! The server is stopping. Goodbye.\n\n"
+  })
+}

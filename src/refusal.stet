@@ -1,0 +1,23 @@
+// Why a command wasn't carried out. A refused command changes nothing.
+pub type Refusal =
+  | unknown_command
+  | usage(Text)
+  | bad_name
+  | name_taken
+  | island_full
+  | too_many_joins
+  | wrong_key
+  | already_signed_in
+
+pub fn Refusal.message(self) -> Text {
+  match self {
+    :unknown_command => "That isn't a command. Try: help"
+    :usage(form) => "Usage: {form}"
+    :bad_name => "A name has 2 to 16 letters, digits or _, and starts with a letter."
+    :name_taken => "That name is taken."
+    :island_full => "The island has no room for more observers."
+    :too_many_joins => "Too many observers have joined from your address. Try in an hour."
+    :wrong_key => "That name and key don't match."
+    :already_signed_in => "You're signed in already."
+  }
+}

@@ -1,0 +1,110 @@
+// Handles one connection. Every reply ends with an empty line, and a refusal begins with "! ".
+// A command that changes something is answered only once the change is on disk.
+import error
+import net
+import server/listener
+import server/rate
+import server/rules
+import ./help
+import ./observers { Name }
+import ./protocol { Request }
+import ./refusal { Refusal }
+import ./state { database }
+
+const max_line_size = 1_024
+
+// Names are never freed, so one address mustn't be able to take them all.
+const joins = rate.Rate { name: "joins", n: 30, per: 1h }
+
+pub const options: listener.Options = listener.Options {
+  idle_timeout: 10m,
+  request_read_timeout: 2m,
+  shutdown_timeout: 4s,
+  files_per_connection: 0,
+}
+
+type Session {
+  address: Text,
+  observer: Name? = none,
+  has_sent_command: Bool = false,
+  is_over: Bool = false,
+}
+
+pub fn handle_connection(edit connection: listener.Connection) {
+  var session = Session { address: "{connection.source()}" }
+  connection.send("{help.welcome}\n\n")
+  while not session.is_over {
+    connection.mark_idle()  // A shutdown doesn't wait for a connection that is between requests.
+    line = connection.read_line(max_line_size)
+    if line.trim().is_empty() { continue }
+    connection.send("{session.reply_to(line)}\n\n")
+  }
+}
+
+fn Session.reply_to(edit self, line: [u8]) -> Text {
+  reply = @run(protocol.parse(line)) catch e {
+    match e {
+      // Whoever begins this way may speak another protocol, so their next lines mustn't be run.
+      Refusal(:unknown_command) if not @has_sent_command => {
+        @is_over = true
+        "! That isn't a command. Connect again, and begin with: help"
+      }
+      Refusal(refusal) => "! {refusal.message()}"
+      error.Error(failure) => {
+        Log.line("a command failed: {failure}")
+        if failure.had_no_effect() {
+          "! The server couldn't do that just now. Try again later."
+        } else {
+          "! The server can't tell whether that was saved. Check before you try again."
+        }
+      }
+    }
+  }
+
+  @has_sent_command = true
+  reply
+}
+
+fn Session.run(edit self, request: Request) -> Text {
+  match request {
+    :join(name) => @join(name)
+    :login(name, key) => @log_in(name, key)
+    :help => help.commands()
+    :quit => {
+      @is_over = true
+      "The needles scribble on."
+    }
+  }
+}
+
+fn Session.join(edit self, name: Name) -> Text {
+  if @observer is not none { fail Refusal.already_signed_in }
+  if not rate.spend(joins, @address, 1) { fail Refusal.too_many_joins }
+  key = observers.new_key()
+  database.change(rules.no_caller(), (state, _) => state.join(name, key))
+  @observer = name
+  "Welcome, {name}. Keep this line, since it's the only way back in:\nlogin {name} {key}"
+}
+
+fn Session.log_in(edit self, name: Name, key: Str) -> Text {
+  if @observer is not none { fail Refusal.already_signed_in }
+  if not (database.state().observers.get(name) is some(observer) and observer.has_key(key)) {
+    @is_over = true
+    fail Refusal.wrong_key
+  }
+
+  @observer = name
+  "Welcome back, {name}."
+}
+
+pub fn send_goodbye(socket: net.Conn, reason: listener.EndReason) {
+  message = match reason {
+    :full => "The server is full. Try again later."
+    :idle => "You've been quiet for a long time. Goodbye."
+    :too_long => "That line is too long. Goodbye."
+    :draining => "The server is stopping. Goodbye."
+    :stopped(_) | :closed | :aborted => return
+  }
+
+  _ = Net.write(socket, "! {message}\n\n")
+}
