@@ -81,3 +81,13 @@ test "a shutdown says goodbye to an idle player" {
     expect write_bytes("ann", "", 1s).bytes() == "! The server is stopping. Goodbye.\n\n"
   })
 }
+
+test "anyone sees the stations, but only an observer plants one" {
+  with_server(() => {
+    _ = join("ann")
+    expect send("ann", "plant i5").starts_with("Your station at I5 stands on quiet bedrock.")
+    expect send("ann", "island").contains(" 5        , . . . ^ @ ^ .")
+    expect send("visitor", "island").contains(" 5        , . . . ^ o ^ .")
+    expect send("visitor", "lift i5") == "! Only an observer can do that. Type: join NAME"
+  })
+}

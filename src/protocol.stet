@@ -1,17 +1,26 @@
 // Turns a line from a player into a request. Letter case never matters.
+import ./island { Square }
 import ./observers { Name }
 import ./refusal { Refusal }
 
 pub table Verb | arguments: Str | purpose: Str {
   join         | "NAME"         | "become an observer, and get a key"
   login        | "NAME KEY"     | "come back as that observer"
+  island       | ""             | "see the island and its stations"
+  plant        | "SQUARE"       | "set up one of your three stations"
+  lift         | "SQUARE"       | "pick one up, to plant elsewhere"
   help         | ""             | "show this list"
   quit         | ""             | "leave"
 }
 
 pub fn Verb.usage(self) -> Text { "{@name} {@arguments}".trim_end() }
 
-pub type Request = join(Name) | login(Name, Text) | help | quit
+// A query only reads. An action changes something, on behalf of an observer.
+pub type Request = join(Name) | login(Name, Text) | quit | query(Query) | action(Action)
+
+pub type Query = help | island
+
+pub type Action = plant(Square) | lift(Square)
 
 pub fn parse(line: [u8]) -> Request {
   text = line.utf8_lossy().lower_ascii()
@@ -21,10 +30,15 @@ pub fn parse(line: [u8]) -> Request {
   match (verb, words[1..]) {
     (:join, [name]) => :join(parse_name(name))
     (:login, [name, key]) => :login(parse_name(name), key)
-    (:help, []) => :help
+    (:island, []) => :query(:island)
+    (:plant, [square]) => :action(:plant(parse_square(square)))
+    (:lift, [square]) => :action(:lift(parse_square(square)))
+    (:help, []) => :query(:help)
     (:quit, []) => :quit
     else => fail Refusal.usage(verb.usage())
   }
 }
 
 fn parse_name(word: Str) -> Name { Name.of(word) else fail Refusal.bad_name }
+
+fn parse_square(word: Str) -> Square { Square.parse(word) else fail Refusal.bad_square }

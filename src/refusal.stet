@@ -1,4 +1,6 @@
 // Why a command wasn't carried out. A refused command changes nothing.
+import ./island { Square }
+
 pub type Refusal =
   | unknown_command
   | usage(Text)
@@ -8,6 +10,12 @@ pub type Refusal =
   | too_many_joins
   | wrong_key
   | already_signed_in
+  | not_signed_in
+  | bad_square
+  | at_sea(Square)
+  | already_planted(Square)
+  | no_spare_station
+  | no_station(Square)
 
 pub fn Refusal.message(self) -> Text {
   match self {
@@ -19,5 +27,11 @@ pub fn Refusal.message(self) -> Text {
     :too_many_joins => "Too many observers have joined from your address. Try in an hour."
     :wrong_key => "That name and key don't match."
     :already_signed_in => "You're signed in already."
+    :not_signed_in => "Only an observer can do that. Type: join NAME"
+    :bad_square => "A square is a letter and a number, from A1 to Z20."
+    :at_sea(square) => "{square} is at sea."
+    :already_planted(square) => "You have a station at {square} already."
+    :no_spare_station => "All your stations are planted. Lift one first."
+    :no_station(square) => "You have no station at {square}."
   }
 }

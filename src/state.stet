@@ -27,3 +27,14 @@ pub fn State.join(edit self, name: Name, key: Str) {
   if @observers.size() >= max_observers { fail Refusal.island_full }
   @observers.insert(name, Observer(key))
 }
+
+// The name has to be that of someone who has signed in.
+pub fn State.observer(self, name: Name) -> Observer {
+  @observers.get(name) else panic("observers are never removed")
+}
+
+pub fn State.edit_observer(edit self, name: Name, make_edit: fn(edit Observer) fails Refusal) {
+  var observer = @observer(name)
+  make_edit(edit observer)
+  @observers.put(name, observer)
+}

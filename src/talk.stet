@@ -5,6 +5,7 @@ import net
 import server/listener
 import server/rate
 import server/rules
+import ./commands
 import ./help
 import ./observers { Name }
 import ./protocol { Request }
@@ -69,7 +70,11 @@ fn Session.run(edit self, request: Request) -> Text {
   match request {
     :join(name) => @join(name)
     :login(name, key) => @log_in(name, key)
-    :help => help.commands()
+    :query(query) => commands.answer(database.state(), @observer, query)
+    :action(action) => {
+      name = @observer else fail Refusal.not_signed_in
+      database.change(rules.no_caller(), (state, _) => commands.perform(edit state, name, action))
+    }
     :quit => {
       @is_over = true
       "The needles scribble on."

@@ -1,0 +1,23 @@
+// Sends each query and action to the module that carries it out. Nothing here waits, so a whole
+// game can be played on a plain State.
+import ./help
+import ./observers { Name }
+import ./protocol { Action, Query }
+import ./state { State }
+import ./stations
+
+// The viewer is none for a visitor who hasn't signed in.
+pub fn answer(state: State, viewer: Name?, query: Query) -> Text {
+  match query {
+    :help => help.commands()
+    :island => stations.show_island(state, viewer)
+  }
+}
+
+// If this fails, the caller has to discard the state, as a change to the store does.
+pub fn perform(edit state: State, name: Name, action: Action) -> Text {
+  match action {
+    :plant(square) => stations.plant(edit state, name, square)
+    :lift(square) => stations.lift(edit state, name, square)
+  }
+}
