@@ -1,0 +1,104 @@
+// Pools readings, to find the squares that a tremor could have come from.
+must only panic explicitly
+
+import ./island { Square }
+import ./observers { Name }
+import ./waves { is_within_tolerance, Ring }
+
+// A tremor's readings are numbered from 1, in the order that they were published.
+pub data Reading { number: Int, observer: Name, ring: Ring }
+
+spec fn fits_every(readings: [Reading], square: Square) -> Bool {
+  every reading in readings { is_within_tolerance(reading.ring, square) }
+}
+
+spec fn is_contradictory(readings: [Reading]) -> Bool {
+  every square: Square { not fits_every(readings, square) }
+}
+
+fn candidates(readings: [Reading]) -> List<Square> {
+  claim every square: Square { result.has(square) == fits_every(readings, square) }
+
+  island.all_squares().filter(square => readings.all(reading => reading.ring.fits(square)))
+}
+
+fn have_conflict(readings: [Reading]) -> Bool {
+  claim result == is_contradictory(readings)
+
+  area = candidates(readings)
+  prove if area.size > 0 { fits_every(readings, area[0]) }
+  area.is_empty()
+}
+
+// A conflict holds a few of the readings that can't all be right.
+pub type Location = area(List<Square>) | conflict(List<Reading>)
+
+spec fn Location.includes(self, square: Square) -> Bool {
+  self is :area(squares) and squares.has(square)
+}
+
+pub fn locate(readings: [Reading]) -> Location {
+  claim every square: Square { result.includes(square) == fits_every(readings, square) }
+  claim (result is :conflict(_)) == is_contradictory(readings)
+  claim if result is :conflict(blamed) {
+    is_contradictory(blamed) and every reading in blamed { readings.has(reading) }
+  }
+
+  if have_conflict(readings) { :conflict(blame(readings)) } else { :area(candidates(readings)) }
+}
+
+// The new readings may go anywhere in the list, and there may be any number of them.
+pub proof fn more_readings_never_enlarge_the_area(fewer: [Reading], more: [Reading], at: Square) {
+  require every reading in fewer { more.has(reading) }
+
+  claim if locate(more).includes(at) { locate(fewer).includes(at) }
+}
+
+// Shrinks a conflict until every reading in it is needed. Later readings are let off first, which
+// leaves the one that caused the conflict beside the earliest ones that it contradicts.
+fn blame(readings: [Reading]) -> List<Reading> {
+  proved require is_contradictory(readings)
+  claim is_contradictory(result) and every reading in result { readings.has(reading) }
+
+  suspects = narrowing_readings(readings)
+  var blamed = suspects
+  for suspect in suspects.reversed() {
+    invariant is_contradictory(blamed) and every reading in blamed { readings.has(reading) }
+
+    others = blamed.filter(reading => reading != suspect)
+    if have_conflict(others) { blamed = others }
+  }
+
+  blamed
+}
+
+// Keeps the readings that rule out a square which the earlier ones allow. There's at most one for
+// each square, so `blame` stays quick among thousands.
+fn narrowing_readings(readings: [Reading]) -> List<Reading> {
+  claim every square: Square {
+    if fits_every(result, square) { fits_every(readings, square) }
+  }
+
+  claim every reading in result { readings.has(reading) }
+
+  var area = island.all_squares(), kept = List<Reading>()
+  for at, reading in readings {
+    invariant every earlier in kept { readings.has(earlier) }
+    invariant every square: Square {
+      if fits_every(kept, square) { area.has(square) and fits_every(readings[..at], square) }
+    }
+
+    if area.all(square => reading.ring.fits(square)) { continue }
+    area.retain(square => reading.ring.fits(square))
+    kept.push(reading)
+  }
+
+  kept
+}
+
+// The largest group of readings that share a square. Among equals, the first square decides.
+pub fn largest_agreement(readings: [Reading]) -> List<Reading> {
+  best = island.all_squares().max_by(square => readings.count(reading => reading.ring.fits(square)))
+    else panic("the grid has squares")
+  readings.filter(reading => reading.ring.fits(best))
+}

@@ -1,0 +1,54 @@
+// How waves travel, and what the gap between two of them says about where they came from.
+must only panic explicitly
+
+import ./island { Square, squared_distance }
+
+// A trace covers this many seconds, one in each column.
+pub const trace_seconds = 76
+
+pub type Second = Int where 0 <= it < trace_seconds
+
+// How many seconds a gap may be off by, in either direction.
+pub type Tolerance = Int where 1 <= it <= 5
+
+// The fast wave covers two squares in a second. This is rounded down.
+pub fn fast_travel_time(source: Square, station: Square) -> Int {
+  squared_distance(source, station).isqrt() / 2
+}
+
+// The slow wave falls behind by two seconds for each square. This is the nearest whole second.
+pub fn gap_between_waves(source: Square, station: Square) -> Second {
+  half_seconds = (16 * squared_distance(source, station)).isqrt()
+  (half_seconds + 1) / 2
+}
+
+// The places that could have made a gap at a station.
+pub data Ring { station: Square, gap: Second, tolerance: Tolerance }
+
+// A square fits if twice its distance is within the tolerance of the gap, limits included. Both
+// sides are squared, and the distance is worked out apart from the code's.
+pub spec fn is_within_tolerance(ring: Ring, square: Square) -> Bool {
+  across = 2 * (square.column - ring.station.column)
+  down = 2 * (square.row - ring.station.row)
+  expected_gap_squared = across * across + down * down
+  shortest = ring.gap - ring.tolerance
+  longest = ring.gap + ring.tolerance
+  (shortest <= 0 or shortest * shortest <= expected_gap_squared)
+    and expected_gap_squared <= longest * longest
+}
+
+pub fn Ring.fits(self, square: Square) -> Bool {
+  claim result == is_within_tolerance(self, square)
+
+  shortest = max(@gap - @tolerance, 0)
+  longest = @gap + @tolerance
+  shortest * shortest <= 4 * squared_distance(@station, square) <= longest * longest
+}
+
+// Rounding costs less than a second, so a gap that's off by less than the tolerance still fits the
+// place that shook. In particular, an exact one always does.
+pub proof fn careful_reading_keeps_the_source(ring: Ring, source: Square) {
+  require (ring.gap - gap_between_waves(source, ring.station)).abs() < ring.tolerance
+
+  claim ring.fits(source)
+}
