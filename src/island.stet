@@ -43,6 +43,34 @@ pub fn squared_distance(a: Square, b: Square) -> Int {
   across * across + down * down
 }
 
+// The squares along straight lines from each of these corners to the next, each listed once.
+pub fn path(corners: [Square]) -> List<Square> {
+  var squares = List<Square>(), from = corners.first() else return []
+  for to in corners {
+    steps = max((to.column - from.column).abs(), (to.row - from.row).abs())
+    for step in 1..steps {
+      column = Column.of(part_way(from.column, to.column, step, steps))
+      row = Row.of(part_way(from.row, to.row, step, steps))
+      squares.push_unique(Square {
+        column: column else panic("a line stays between its ends"),
+        row: row else panic("a line stays between its ends"),
+      })
+    }
+
+    squares.push_unique(to)
+    from = to
+  }
+
+  squares
+}
+
+// Rounds to the nearest.
+fn part_way(from: Column, to: Column, step: Column, steps: Column) -> Int {
+  require step < steps
+
+  (2 * (from * (steps - step) + to * step) + steps) / (2 * steps)
+}
+
 // `noise` is how far a needle standing there swings when nothing is happening.
 pub table Ground | symbol: u8 | noise: F64 | description: Str {
   sea            | ' '        | 0.0        | "sea"
