@@ -2,6 +2,7 @@
 // game can be played on a plain State.
 import ./help
 import ./observers { Name }
+import ./practice
 import ./protocol { Action, Query }
 import ./state { State }
 import ./stations
@@ -11,6 +12,8 @@ pub fn answer(state: State, viewer: Name?, query: Query) -> Text {
   match query {
     :help => help.commands()
     :island => stations.show_island(state, viewer)
+    :practice(drill) => practice.show(drill)
+    :check_practice(drill, guess) => practice.check_answer(drill, guess)
   }
 }
 

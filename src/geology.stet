@@ -5,6 +5,7 @@ import ./island { Square, squared_distance }
 const fault_count = 2
 const blast_chance = 0.2
 const overlap_chance = 0.3
+pub const latest_start = 11
 
 pub table Cause | description: Str {
   quake         | "a quake"
@@ -30,7 +31,7 @@ pub fn new_faults(edit rng: Rng) -> List<Square> {
 
 // A fault is two straight stretches with a gentle bend between them, all under land.
 fn new_fault(edit rng: Rng) -> List<Square> {
-  land = island.all_squares().filter(square => square.is_land())
+  land = island.land()
   loop {
     from = any_of(edit rng, land)
     bend = any_of(edit rng, land.filter(square => is_a_stretch(from, square)))
@@ -50,7 +51,7 @@ pub fn new_tremor(edit rng: Rng, faults: [Square]) -> Tremor {
     :blast => any_of(edit rng, island.all_squares().filter(site => site.ground() is :quarry))
   }
 
-  start = rng.between(4, 11)
+  start = rng.between(4, latest_start)
   strength = 0.85 + 0.4 * rng.float()
   var sources: List<Source> = [Source { cause, square, start, strength }]
   if rng.chance(overlap_chance) {
@@ -65,6 +66,6 @@ pub fn new_tremor(edit rng: Rng, faults: [Square]) -> Tremor {
   Tremor { sources, noise_seed: rng.next() }
 }
 
-fn any_of(edit rng: Rng, squares: [Square]) -> Square {
+pub fn any_of(edit rng: Rng, squares: [Square]) -> Square {
   rng.choice(squares) else panic("there's always a square to choose")
 }

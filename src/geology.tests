@@ -1,5 +1,5 @@
 test "every square of land is a stretch away from another" {
-  land = island.all_squares().filter(square => square.is_land())
+  land = island.land()
   for from in land { expect land.any(to => is_a_stretch(from, to)) }
 }
 

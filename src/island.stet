@@ -75,7 +75,7 @@ fn part_way(from: Column, to: Column, step: Column, steps: Column) -> Int {
 pub table Ground | symbol: u8 | noise: F64 | description: Str {
   sea            | ' '        | 0.0        | "sea"
   bedrock        | '^'        | 1.0        | "quiet bedrock"
-  fields         | '.'        | 1.8        | "fields"
+  fields         | '.'        | 1.6        | "fields"
   shore          | ','        | 2.6        | "noisy shore"
   quarry         | 'Q'        | 3.4        | "a quarry"
 }
@@ -109,3 +109,5 @@ pub fn Square.ground(self) -> Ground {
 }
 
 pub fn Square.is_land(self) -> Bool { @ground() is not :sea }
+
+pub fn land() -> List<Square> { all_squares().filter(square => square.is_land()) }

@@ -2,15 +2,18 @@
 import ./island { Square }
 import ./observers { Name }
 import ./refusal { Refusal }
+import ./seismogram { Arrivals }
+import ./waves { Second }
 
-pub table Verb | arguments: Str | purpose: Str {
-  join         | "NAME"         | "become an observer, and get a key"
-  login        | "NAME KEY"     | "come back as that observer"
-  island       | ""             | "see the island and its stations"
-  plant        | "SQUARE"       | "set up one of your three stations"
-  lift         | "SQUARE"       | "pick one up, to plant elsewhere"
-  help         | ""             | "show this list"
-  quit         | ""             | "leave"
+pub table Verb | arguments: Str    | purpose: Str {
+  join         | "NAME"            | "become an observer, and get a key"
+  login        | "NAME KEY"        | "come back as that observer"
+  island       | ""                | "see the island and its stations"
+  plant        | "SQUARE"          | "set up one of your three stations"
+  lift         | "SQUARE"          | "pick one up, to plant elsewhere"
+  practice     | "[N [FAST SLOW]]" | "try a practice trace, and check it"
+  help         | ""                | "show this list"
+  quit         | ""                | "leave"
 }
 
 pub fn Verb.usage(self) -> Text { "{@name} {@arguments}".trim_end() }
@@ -18,7 +21,7 @@ pub fn Verb.usage(self) -> Text { "{@name} {@arguments}".trim_end() }
 // A query only reads. An action changes something, on behalf of an observer.
 pub type Request = join(Name) | login(Name, Text) | quit | query(Query) | action(Action)
 
-pub type Query = help | island
+pub type Query = help | island | practice(Int) | check_practice(Int, Arrivals)
 
 pub type Action = plant(Square) | lift(Square)
 
@@ -33,6 +36,10 @@ pub fn parse(line: [u8]) -> Request {
     (:island, []) => :query(:island)
     (:plant, [square]) => :action(:plant(parse_square(square)))
     (:lift, [square]) => :action(:lift(parse_square(square)))
+    (:practice, []) => :query(:practice(1))
+    (:practice, [drill]) => :query(:practice(parse_number(drill)))
+    (:practice, [drill, fast, slow]) =>
+      :query(:check_practice(parse_number(drill), parse_arrivals(fast, slow)))
     (:help, []) => :query(:help)
     (:quit, []) => :quit
     else => fail Refusal.usage(verb.usage())
@@ -42,3 +49,12 @@ pub fn parse(line: [u8]) -> Request {
 fn parse_name(word: Str) -> Name { Name.of(word) else fail Refusal.bad_name }
 
 fn parse_square(word: Str) -> Square { Square.parse(word) else fail Refusal.bad_square }
+
+fn parse_number(word: Str) -> Int { word.to_int() else fail Refusal.bad_number }
+
+fn parse_arrivals(fast_word: Str, slow_word: Str) -> Arrivals {
+  fast = Second.of(parse_number(fast_word)) else fail Refusal.bad_arrivals
+  slow = Second.of(parse_number(slow_word)) else fail Refusal.bad_arrivals
+  if slow < fast { fail Refusal.bad_arrivals }
+  Arrivals { fast, slow }
+}

@@ -12,6 +12,8 @@ pub type Refusal =
   | already_signed_in
   | not_signed_in
   | bad_square
+  | bad_number
+  | bad_arrivals
   | at_sea(Square)
   | already_planted(Square)
   | no_spare_station
@@ -29,6 +31,8 @@ pub fn Refusal.message(self) -> Text {
     :already_signed_in => "You're signed in already."
     :not_signed_in => "Only an observer can do that. Type: join NAME"
     :bad_square => "A square is a letter and a number, from A1 to Z20."
+    :bad_number => "That should be a whole number."
+    :bad_arrivals => "Arrivals are seconds from 0 to 75, and the fast wave's comes first."
     :at_sea(square) => "{square} is at sea."
     :already_planted(square) => "You have a station at {square} already."
     :no_spare_station => "All your stations are planted. Lift one first."
