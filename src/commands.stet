@@ -1,9 +1,11 @@
 // Sends each query and action to the module that carries it out. Nothing here waits, so a whole
 // game can be played on a plain State.
+import ./desk
 import ./help
 import ./observers { Name }
 import ./practice
 import ./protocol { Action, Query }
+import ./refusal { Refusal }
 import ./state { State }
 import ./stations
 
@@ -12,6 +14,7 @@ pub fn answer(state: State, viewer: Name?, query: Query) -> Text {
   match query {
     :help => help.commands()
     :island => stations.show_island(state, viewer)
+    :trace(tremor) => desk.show_traces(state, signed_in(viewer), tremor else state.latest)
     :practice(drill) => practice.show(drill)
     :check_practice(drill, guess) => practice.check_answer(drill, guess)
   }
@@ -24,3 +27,5 @@ pub fn perform(edit state: State, name: Name, action: Action) -> Text {
     :lift(square) => stations.lift(edit state, name, square)
   }
 }
+
+pub fn signed_in(viewer: Name?) -> Name { viewer else fail Refusal.not_signed_in }

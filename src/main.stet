@@ -1,18 +1,37 @@
-// needles --listen HOST:PORT [--data DIR]
+// needles --listen HOST:PORT [--data DIR] [--pace 3m]
 //
 // The Scribbling Needles, a game of amateur seismology that's played over plain lines of text.
 import cli
 import net
+import random
 import system
 import tasks
 import server/listener
+import server/rules
 import server/saved_state
+import ./seasons
 import ./state { database }
 import ./talk
+
+type Pace = Duration where 100ms <= it <= 24h
 
 data Options is cli.Cli {
   listen: net.Address,  // where players connect
   data: cli.File?,      // the folder that the island is saved in (data by default)
+  pace: Pace = 3m,      // the average time between tremors
+}
+
+// Each wait is up to a third shorter or longer than the pace. While the server is down, the island
+// stands still.
+fn keep_trembling(pace: Pace) {
+  while tasks.sleep(pace * (200 + Random.below(201)) / 300) is :woke {
+    database.change(rules.no_caller(), (state, _) => {
+      var rng = random.new(Random.bytes(8).load_le64(0))
+      seasons.tremble(edit state, edit rng)
+    }) catch e {
+      Log.line("couldn't save a tremor: {e}")
+    }
+  }
 }
 
 fn serve(options: Options) {
@@ -24,6 +43,7 @@ fn serve(options: Options) {
     port => Console.line("listening on {address.line_with_port(port)}"),
     connection => talk.handle_connection(edit connection),
     talk.send_goodbye,
+    background: () => keep_trembling(options.pace),
   )
   if not has_listened { tasks.quit(1) }
 }

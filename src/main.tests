@@ -1,6 +1,6 @@
 // These tests run the real main on a simulated network, disk and clock.
 import tasks
-import server/scenarios { power_loss, send_sigterm, set_disk_fault, start, write_bytes }
+import server/scenarios { power_loss, send_sigterm, set_disk_fault, start, wait, write_bytes }
 import ./help
 
 with scenarios
@@ -89,5 +89,41 @@ test "anyone sees the stations, but only an observer plants one" {
     expect send("ann", "island").contains(" 5        , . . . ^ @ ^ .")
     expect send("visitor", "island").contains(" 5        , . . . ^ o ^ .")
     expect send("visitor", "lift i5") == "! Only an observer can do that. Type: join NAME"
+  })
+}
+
+fn receive(connection: Str) -> Text { write_bytes(connection, "", 1s).bytes().utf8_lossy() }
+
+// Waits until the connection is told of the next tremor, and returns that news.
+fn next_news(connection: Str) -> Text {
+  write_bytes(connection, "", 5m).bytes().utf8_lossy().trim_end()
+}
+
+test "the island trembles every two to four minutes, and everyone is told" {
+  with_server(() => {
+    _ = join("ann")
+    _ = join("bob")
+    _ = send("ann", "plant i5")
+    wait(115s)
+    expect receive("ann") == ""
+    wait(2m + 5s)
+    expect receive("ann")
+      == "* The ground shakes! This is tremor 1. Your needles caught it: trace 1\n\n"
+    expect receive("bob") == "* The ground shakes! This is tremor 1. You had no station up.\n\n"
+  })
+}
+
+test "a trace looks the same after a restart" {
+  with_server(() => {
+    login = join("ann")
+    _ = send("ann", "plant i5")
+    _ = next_news("ann")
+    trace = send("ann", "trace")
+    expect trace.starts_with("Tremor 1 at I5")
+
+    power_loss()
+    start([])
+    _ = send("later", login)
+    expect send("later", "trace") == trace
   })
 }

@@ -1,4 +1,5 @@
 // Turns a line from a player into a request. Letter case never matters.
+import ./calendar { TremorNumber }
 import ./island { Square }
 import ./observers { Name }
 import ./refusal { Refusal }
@@ -11,6 +12,7 @@ pub table Verb | arguments: Str    | purpose: Str {
   island       | ""                | "see the island and its stations"
   plant        | "SQUARE"          | "set up one of your three stations"
   lift         | "SQUARE"          | "pick one up, to plant elsewhere"
+  trace        | "[TREMOR]"        | "see what your stations recorded"
   practice     | "[N [FAST SLOW]]" | "try a practice trace, and check it"
   help         | ""                | "show this list"
   quit         | ""                | "leave"
@@ -21,7 +23,13 @@ pub fn Verb.usage(self) -> Text { "{@name} {@arguments}".trim_end() }
 // A query only reads. An action changes something, on behalf of an observer.
 pub type Request = join(Name) | login(Name, Text) | quit | query(Query) | action(Action)
 
-pub type Query = help | island | practice(Int) | check_practice(Int, Arrivals)
+// Where a tremor is optional, none means the latest.
+pub type Query =
+  | help
+  | island
+  | trace(TremorNumber?)
+  | practice(Int)
+  | check_practice(Int, Arrivals)
 
 pub type Action = plant(Square) | lift(Square)
 
@@ -36,6 +44,8 @@ pub fn parse(line: [u8]) -> Request {
     (:island, []) => :query(:island)
     (:plant, [square]) => :action(:plant(parse_square(square)))
     (:lift, [square]) => :action(:lift(parse_square(square)))
+    (:trace, []) => :query(:trace(none))
+    (:trace, [tremor]) => :query(:trace(parse_tremor(tremor)))
     (:practice, []) => :query(:practice(1))
     (:practice, [drill]) => :query(:practice(parse_number(drill)))
     (:practice, [drill, fast, slow]) =>
@@ -51,6 +61,11 @@ fn parse_name(word: Str) -> Name { Name.of(word) else fail Refusal.bad_name }
 fn parse_square(word: Str) -> Square { Square.parse(word) else fail Refusal.bad_square }
 
 fn parse_number(word: Str) -> Int { word.to_int() else fail Refusal.bad_number }
+
+fn parse_tremor(word: Str) -> TremorNumber {
+  number = parse_number(word)
+  TremorNumber.of(number) else fail Refusal.no_such_tremor(number)
+}
 
 fn parse_arrivals(fast_word: Str, slow_word: Str) -> Arrivals {
   fast = Second.of(parse_number(fast_word)) else fail Refusal.bad_arrivals

@@ -18,6 +18,10 @@ pub type Refusal =
   | already_planted(Square)
   | no_spare_station
   | no_station(Square)
+  | no_tremor_yet
+  | no_such_tremor(Int)
+  | tremor_closed(Int)
+  | not_recorded(Int)
 
 pub fn Refusal.message(self) -> Text {
   match self {
@@ -37,5 +41,9 @@ pub fn Refusal.message(self) -> Text {
     :already_planted(square) => "You have a station at {square} already."
     :no_spare_station => "All your stations are planted. Lift one first."
     :no_station(square) => "You have no station at {square}."
+    :no_tremor_yet => "Nothing has shaken yet. While you wait, try: practice"
+    :no_such_tremor(tremor) => "There's no tremor {tremor} on record."
+    :tremor_closed(tremor) => "Tremor {tremor} is closed."
+    :not_recorded(tremor) => "You had no station up during tremor {tremor}."
   }
 }

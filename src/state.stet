@@ -1,12 +1,26 @@
 // Everything that's saved, and the rules that every change to it has to follow.
 import server/saved_state
 import server/store
+import ./calendar { TremorNumber }
+import ./geology { Tremor }
+import ./island { Square }
 import ./observers { Name, Observer }
 import ./refusal { Refusal }
+import ./sheets { Sheet }
 
 pub const max_observers = 2_000
 
-pub type State { pub observers: store.Table<Name, Observer> = store.Table() }
+pub type State {
+  pub observers: store.Table<Name, Observer> = store.Table(),
+  pub latest: TremorNumber = 0,
+
+  // These are secret until the season ends.
+  pub faults: List<Square> = [],
+  pub tremors: store.Table<TremorNumber, Tremor> = store.Table(),
+
+  // Only an open tremor has sheets.
+  pub sheets: store.Table<(TremorNumber, Name), Sheet> = store.Table(),
+}
 
 pub State is store.Tables
 
@@ -21,6 +35,8 @@ pub State is saved_state.Stored {
     tx.guard_rule("a name never passes to someone else", names_are_kept)
   }
 }
+
+pub fn State.new() -> State { State {} }
 
 pub fn State.join(edit self, name: Name, key: Str) {
   if @observers.has(name) { fail Refusal.name_taken }
@@ -37,4 +53,13 @@ pub fn State.edit_observer(edit self, name: Name, make_edit: fn(edit Observer) f
   var observer = @observer(name)
   make_edit(edit observer)
   @observers.put(name, observer)
+}
+
+pub fn State.check_tremor(self, tremor: TremorNumber) {
+  if @latest == 0 { fail Refusal.no_tremor_yet }
+  if not @tremors.has(tremor) { fail Refusal.no_such_tremor(tremor) }
+}
+
+pub fn State.tremor(self, tremor: TremorNumber) -> Tremor {
+  @tremors.get(tremor) else panic("the caller has checked that the tremor is kept")
 }

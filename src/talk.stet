@@ -1,12 +1,14 @@
-// Handles one connection. Every reply ends with an empty line, and a refusal begins with "! ".
-// A command that changes something is answered only once the change is on disk.
+// Handles one connection. Every reply or piece of news ends with an empty line, and a refusal
+// begins with "! ". A command that changes something is answered only once the change is on disk.
 import error
 import net
 import server/listener
 import server/rate
 import server/rules
+import ./calendar { TremorNumber }
 import ./commands
 import ./help
+import ./news
 import ./observers { Name }
 import ./protocol { Request }
 import ./refusal { Refusal }
@@ -18,7 +20,7 @@ const max_line_size = 1_024
 const joins = rate.Rate { name: "joins", n: 30, per: 1h }
 
 pub const options: listener.Options = listener.Options {
-  idle_timeout: 10m,
+  idle_timeout: 1h,
   request_read_timeout: 2m,
   shutdown_timeout: 4s,
   files_per_connection: 0,
@@ -34,12 +36,29 @@ type Session {
 pub fn handle_connection(edit connection: listener.Connection) {
   var session = Session { address: "{connection.source()}" }
   connection.send("{help.welcome}\n\n")
+  var last_told = database.state().latest
   while not session.is_over {
+    (bulletin, latest) = news_since(last_told, session.observer)
+    last_told = latest
+    if bulletin is some(text) { connection.send("{text}\n\n") }
+
+    next_tremor = database.watch(state => state.latest != latest) catch _ {
+      fail listener.EndReason.aborted
+    }
+
     connection.mark_idle()  // A shutdown doesn't wait for a connection that is between requests.
-    line = connection.read_line(max_line_size)
+    line = connection.read_line_or(max_line_size, next_tremor.key, () => next_tremor.is_due())
+      else continue
     if line.trim().is_empty() { continue }
     connection.send("{session.reply_to(line)}\n\n")
   }
+}
+
+// Returns the news, if there is any, and the tremor that it goes up to.
+fn news_since(last_told: TremorNumber, viewer: Name?) -> (Text?, TremorNumber) {
+  state = database.state()
+  if state.latest == last_told { return (none, last_told) }
+  (news.latest(state, viewer), state.latest)
 }
 
 fn Session.reply_to(edit self, line: [u8]) -> Text {
@@ -72,7 +91,7 @@ fn Session.run(edit self, request: Request) -> Text {
     :login(name, key) => @log_in(name, key)
     :query(query) => commands.answer(database.state(), @observer, query)
     :action(action) => {
-      name = @observer else fail Refusal.not_signed_in
+      name = commands.signed_in(@observer)
       database.change(rules.no_caller(), (state, _) => commands.perform(edit state, name, action))
     }
     :quit => {

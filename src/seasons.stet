@@ -1,0 +1,29 @@
+// Moves the island's time on.
+import random { Rng }
+import ./calendar
+import ./geology
+import ./sheets { Sheet }
+import ./state { State }
+
+// Makes the next tremor, along with all that it brings.
+pub fn tremble(edit state: State, edit rng: Rng) {
+  next = state.latest + 1
+  for tremor in calendar.closed_between(state.latest, next) { close(edit state, tremor) }
+  if next == calendar.first_of_season(next) { state.faults = geology.new_faults(edit rng) }
+
+  state.latest = next
+  state.tremors.insert(next, geology.new_tremor(edit rng, state.faults))
+  for (name, observer) in state.observers.all().to_list() {
+    if not observer.stations.is_empty() {
+      state.sheets.insert((next, name), Sheet(observer.stations))
+    }
+  }
+
+  if next > calendar.kept_tremors { forget(edit state, next - calendar.kept_tremors) }
+}
+
+fn close(edit state: State, tremor: calendar.TremorNumber) {
+  _ = state.sheets.remove_range(:under(tremor))
+}
+
+fn forget(edit state: State, tremor: calendar.TremorNumber) { state.tremors.remove(tremor) }
