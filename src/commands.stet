@@ -25,6 +25,8 @@ pub fn perform(edit state: State, name: Name, action: Action) -> Text {
   match action {
     :plant(square) => stations.plant(edit state, name, square)
     :lift(square) => stations.lift(edit state, name, square)
+    :pick(tremor, station, pick) => desk.pick(edit state, name, tremor, station, pick)
+    :publish(tremor, station) => desk.publish(edit state, name, tremor, station)
   }
 }
 

@@ -1,9 +1,10 @@
-// An observer's work on their own traces.
+// An observer's work on their own traces: looking, picking arrivals and publishing.
 import ./calendar { TremorNumber }
+import ./island { Square }
 import ./observers { Name }
 import ./refusal { Refusal }
-import ./seismogram
-import ./sheets { Sheet }
+import ./seismogram { Arrivals }
+import ./sheets { Pick, Sheet, Trace }
 import ./state { State }
 
 fn open_sheet(state: State, name: Name, tremor: TremorNumber) -> Sheet {
@@ -17,7 +18,37 @@ pub fn show_traces(state: State, name: Name, tremor: TremorNumber) -> Text {
   sheet.traces.map(trace => draw_trace(state, tremor, trace)).join("\n")
 }
 
-fn draw_trace(state: State, tremor: TremorNumber, trace: sheets.Trace) -> Text {
-  heading = "Tremor {tremor} at {trace.station}, on {trace.station.ground().description}"
-  "{heading}\n{seismogram.draw(state.tremor(tremor), trace.station, none)}"
+fn draw_trace(state: State, tremor: TremorNumber, trace: Trace) -> Text {
+  (marks, status): (Arrivals?, Text) = match trace.stage {
+    :blank => (none, "Mark it with: pick {tremor} {trace.station} FAST SLOW")
+    :picked(pick) => (pick.arrivals, "Picked: {pick.ring(trace.station)}.")
+    :published(pick) => (pick.arrivals, "Published: {pick.ring(trace.station)}.")
+  }
+
+  """
+    Tremor {tremor} at {trace.station}, on {trace.station.ground().description}
+    {seismogram.draw(state.tremor(tremor), trace.station, marks)}
+    {status}
+    """
+}
+
+pub fn pick(edit state: State, name: Name, tremor: TremorNumber, at: Square, picked: Pick) -> Text {
+  var sheet = open_sheet(state, name, tremor)
+  trace = sheet.pick(at, picked)
+  state.sheets.put((tremor, name), sheet)
+  "{draw_trace(state, tremor, trace)}\nPick again to change it, or make it final: publish {tremor}"
+}
+
+// With no station named, this publishes all of the tremor's picks.
+pub fn publish(edit state: State, name: Name, tremor: TremorNumber, only: Square?) -> Text {
+  var sheet = open_sheet(state, name, tremor), lines = List<Text>()
+  stations: List<Square> = if only is some(station) { [station] } else { sheet.picked_stations() }
+  if stations.is_empty() { fail Refusal.nothing_picked }
+  for station in stations {
+    reading = state.board.post(tremor, name, sheet.publish(station))
+    lines.push("Published reading {reading.number} of tremor {tremor}: {reading.ring}.")
+  }
+
+  state.sheets.put((tremor, name), sheet)
+  lines.join("\n")
 }

@@ -34,3 +34,39 @@ test "a tremor closes when four newer ones have come, and is later forgotten" {
   expect ask(state, "ann", "trace 1") fails :no_such_tremor(1)
   expect state.tremors.size() == 40 and state.sheets.size() == 2
 }
+
+test "a pick can be changed until it's published" {
+  var state = new_game()
+  shake(edit state)
+  expect play(edit state, "ann", "publish 1") fails :nothing_picked
+  _ = play(edit state, "ann", "pick 1 I5 3 9")
+  _ = play(edit state, "ann", "pick 1 I5 3 10 1")
+  _ = play(edit state, "ann", "pick 1 F16 4 5")
+  expect state.board.readings_of(1).is_empty()
+
+  expect play(edit state, "ann", "publish 1 I5")
+    == "Published reading 1 of tremor 1: gap 7 +/- 1 s, so 3 to 4 squares from I5."
+  expect play(edit state, "ann", "pick 1 I5 3 11") fails :already_published(_)
+  expect play(edit state, "ann", "publish 1 I5") fails :already_published(_)
+  expect play(edit state, "ann", "publish 1 N11") fails :nothing_picked
+  expect play(edit state, "ann", "publish 1")
+    == "Published reading 2 of tremor 1: gap 1 +/- 2 s, so 0 to 1.5 squares from F16."
+}
+
+test "nobody picks, publishes or sees another's trace" {
+  var state = new_game()
+  shake(edit state)
+  before = ask(state, "bob", "trace")
+  _ = play(edit state, "ann", "pick 1 N11 3 9")
+  expect ask(state, "bob", "trace") == before
+  expect play(edit state, "bob", "publish 1 N11") fails :nothing_picked
+  expect play(edit state, "bob", "pick 1 I5 3 9") fails :no_trace(_)
+}
+
+test "a pick that's left unpublished is lost when its tremor closes" {
+  var state = new_game()
+  shake(edit state)
+  _ = play(edit state, "ann", "pick 1 I5 3 9")
+  shake(edit state, 4)
+  expect play(edit state, "ann", "publish 1") fails :tremor_closed(1)
+}

@@ -127,3 +127,21 @@ test "a trace looks the same after a restart" {
     expect send("later", "trace") == trace
   })
 }
+
+// Ann has picked tremor 1 at two stations. Returns the command that signs her in.
+fn ann_picks() -> Text {
+  login = join("ann")
+  for station in ["i5", "n11"] { _ = send("ann", "plant {station}") }
+  _ = next_news("ann")
+  for station in ["i5", "n11"] { _ = send("ann", "pick 1 {station} 10 20") }
+  login
+}
+
+test "a pick is published once, though two connections ask at once" {
+  with_server(() => {
+    _ = send("second", ann_picks())
+    replies = simulate(only: [], () => tasks.map(["ann", "second"], at => send(at, "publish 1")))
+    expect replies.count(reply => reply.count("Published reading") == 2) == 1
+    expect replies.has("! There's no new pick to publish.")
+  })
+}

@@ -4,18 +4,23 @@ import ./island { Square }
 import ./observers { Name }
 import ./refusal { Refusal }
 import ./seismogram { Arrivals }
-import ./waves { Second }
+import ./sheets { Pick }
+import ./waves { Second, Tolerance }
 
-pub table Verb | arguments: Str    | purpose: Str {
-  join         | "NAME"            | "become an observer, and get a key"
-  login        | "NAME KEY"        | "come back as that observer"
-  island       | ""                | "see the island and its stations"
-  plant        | "SQUARE"          | "set up one of your three stations"
-  lift         | "SQUARE"          | "pick one up, to plant elsewhere"
-  trace        | "[TREMOR]"        | "see what your stations recorded"
-  practice     | "[N [FAST SLOW]]" | "try a practice trace, and check it"
-  help         | ""                | "show this list"
-  quit         | ""                | "leave"
+const default_tolerance = 2
+
+pub table Verb | arguments: Str                  | purpose: Str {
+  join         | "NAME"                          | "become an observer, and get a key"
+  login        | "NAME KEY"                      | "come back as that observer"
+  island       | ""                              | "see the island and its stations"
+  plant        | "SQUARE"                        | "set up one of your three stations"
+  lift         | "SQUARE"                        | "pick one up, to plant elsewhere"
+  trace        | "[TREMOR]"                      | "see what your stations recorded"
+  pick         | "TREMOR SQUARE FAST SLOW [TOL]" | "mark the two arrivals, in private"
+  publish      | "TREMOR [SQUARE]"               | "make your picks public, for good"
+  practice     | "[N [FAST SLOW]]"               | "try a practice trace, and check it"
+  help         | ""                              | "show this list"
+  quit         | ""                              | "leave"
 }
 
 pub fn Verb.usage(self) -> Text { "{@name} {@arguments}".trim_end() }
@@ -31,7 +36,11 @@ pub type Query =
   | practice(Int)
   | check_practice(Int, Arrivals)
 
-pub type Action = plant(Square) | lift(Square)
+pub type Action =
+  | plant(Square)
+  | lift(Square)
+  | pick(TremorNumber, Square, Pick)
+  | publish(TremorNumber, Square?)
 
 pub fn parse(line: [u8]) -> Request {
   text = line.utf8_lossy().lower_ascii()
@@ -46,6 +55,12 @@ pub fn parse(line: [u8]) -> Request {
     (:lift, [square]) => :action(:lift(parse_square(square)))
     (:trace, []) => :query(:trace(none))
     (:trace, [tremor]) => :query(:trace(parse_tremor(tremor)))
+    (:pick, [tremor, station, fast, slow, ..]) if words.size <= 6 => {
+      pick = Pick { arrivals: parse_arrivals(fast, slow), tolerance: parse_tolerance(words.get(5)) }
+      :action(:pick(parse_tremor(tremor), parse_square(station), pick))
+    }
+    (:publish, [tremor]) => :action(:publish(parse_tremor(tremor), none))
+    (:publish, [tremor, station]) => :action(:publish(parse_tremor(tremor), parse_square(station)))
     (:practice, []) => :query(:practice(1))
     (:practice, [drill]) => :query(:practice(parse_number(drill)))
     (:practice, [drill, fast, slow]) =>
@@ -72,4 +87,9 @@ fn parse_arrivals(fast_word: Str, slow_word: Str) -> Arrivals {
   slow = Second.of(parse_number(slow_word)) else fail Refusal.bad_arrivals
   if slow < fast { fail Refusal.bad_arrivals }
   Arrivals { fast, slow }
+}
+
+fn parse_tolerance(word: Str?) -> Tolerance {
+  seconds = parse_number(word else return default_tolerance)
+  Tolerance.of(seconds) else fail Refusal.bad_tolerance
 }

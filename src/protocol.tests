@@ -16,3 +16,10 @@ test "arrivals have to be on the paper, and in order" {
   expect parse("practice 2 {each("0 76", "-1 5", "9 8")}") fails :bad_arrivals
   expect parse("practice 2 {each("x", "99999999999999999999")} 5") fails :bad_number
 }
+
+test "a pick's tolerance is from 1 to 5, and 2 if it's left out" {
+  expect parse("pick 1 i5 3 9") == parse("pick 1 i5 3 9 2")
+  expect parse("pick 1 i5 3 9 5") is :action(:pick(1, _, Pick { tolerance: 5, .. }))
+  expect parse("pick 1 i5 3 9 {each(0, 6)}") fails :bad_tolerance
+  expect parse("pick 1 i5 3 9 2 2") fails :usage(_)
+}

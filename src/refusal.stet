@@ -14,6 +14,7 @@ pub type Refusal =
   | bad_square
   | bad_number
   | bad_arrivals
+  | bad_tolerance
   | at_sea(Square)
   | already_planted(Square)
   | no_spare_station
@@ -22,6 +23,9 @@ pub type Refusal =
   | no_such_tremor(Int)
   | tremor_closed(Int)
   | not_recorded(Int)
+  | no_trace(Square)
+  | nothing_picked
+  | already_published(Square)
 
 pub fn Refusal.message(self) -> Text {
   match self {
@@ -37,6 +41,7 @@ pub fn Refusal.message(self) -> Text {
     :bad_square => "A square is a letter and a number, from A1 to Z20."
     :bad_number => "That should be a whole number."
     :bad_arrivals => "Arrivals are seconds from 0 to 75, and the fast wave's comes first."
+    :bad_tolerance => "A tolerance is from 1 to 5 seconds."
     :at_sea(square) => "{square} is at sea."
     :already_planted(square) => "You have a station at {square} already."
     :no_spare_station => "All your stations are planted. Lift one first."
@@ -45,5 +50,8 @@ pub fn Refusal.message(self) -> Text {
     :no_such_tremor(tremor) => "There's no tremor {tremor} on record."
     :tremor_closed(tremor) => "Tremor {tremor} is closed."
     :not_recorded(tremor) => "You had no station up during tremor {tremor}."
+    :no_trace(square) => "You had no station at {square} during that tremor."
+    :nothing_picked => "There's no new pick to publish."
+    :already_published(square) => "Your reading from {square} is published, and that's final."
   }
 }

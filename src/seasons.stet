@@ -26,4 +26,7 @@ fn close(edit state: State, tremor: calendar.TremorNumber) {
   _ = state.sheets.remove_range(:under(tremor))
 }
 
-fn forget(edit state: State, tremor: calendar.TremorNumber) { state.tremors.remove(tremor) }
+fn forget(edit state: State, tremor: calendar.TremorNumber) {
+  state.tremors.remove(tremor)
+  state.board.forget(tremor)
+}

@@ -1,10 +1,50 @@
 // An observer's private record of one tremor, with a trace for each station that stood at the time.
 import ./island { Square }
+import ./refusal { Refusal }
+import ./seismogram { Arrivals }
+import ./waves { Ring, Tolerance }
 
-pub data Trace { station: Square }
+pub data Pick { arrivals: Arrivals, tolerance: Tolerance }
+
+pub fn Pick.ring(self, station: Square) -> Ring {
+  Ring { station, gap: @arrivals.gap(), tolerance: @tolerance }
+}
+
+pub type Stage = blank | picked(Pick) | published(Pick)
+
+pub data Trace { station: Square, stage: Stage = :blank }
 
 pub data Sheet { traces: List<Trace> }
 
 pub fn Sheet.new(stations: [Square]) -> Sheet {
   Sheet { traces: stations.map(station => Trace { station }) }
+}
+
+fn Sheet.position_of(self, station: Square) -> Size {
+  @traces.find_where(trace => trace.station == station) else fail Refusal.no_trace(station)
+}
+
+// A new pick replaces an earlier one, until that's published.
+pub fn Sheet.pick(edit self, station: Square, pick: Pick) -> Trace {
+  edit trace = @traces[@position_of(station)]
+  if trace.stage is :published(_) { fail Refusal.already_published(station) }
+  trace.stage = :picked(pick)
+  trace
+}
+
+pub fn Sheet.picked_stations(self) -> List<Square> {
+  @traces.filter(trace => trace.stage is :picked(_)).map(trace => trace.station)
+}
+
+// Returns the ring, for the caller to post on the board.
+pub fn Sheet.publish(edit self, station: Square) -> Ring {
+  edit trace = @traces[@position_of(station)]
+  pick = match trace.stage {
+    :blank => fail Refusal.nothing_picked
+    :published(_) => fail Refusal.already_published(station)
+    :picked(picked) => picked
+  }
+
+  trace.stage = :published(pick)
+  pick.ring(station)
 }

@@ -1,9 +1,11 @@
 // Everything that's saved, and the rules that every change to it has to follow.
 import server/saved_state
 import server/store
+import ./board { Board }
 import ./calendar { TremorNumber }
 import ./geology { Tremor }
 import ./island { Square }
+import ./locate { Reading }
 import ./observers { Name, Observer }
 import ./refusal { Refusal }
 import ./sheets { Sheet }
@@ -13,6 +15,7 @@ pub const max_observers = 2_000
 pub type State {
   pub observers: store.Table<Name, Observer> = store.Table(),
   pub latest: TremorNumber = 0,
+  pub board: Board = Board(),
 
   // These are secret until the season ends.
   pub faults: List<Square> = [],
@@ -33,7 +36,26 @@ pub State is saved_state.Stored {
       (_, was, now) => was is none or was?.key_hash == now?.key_hash,
     )
     tx.guard_rule("a name never passes to someone else", names_are_kept)
+
+    readings_are_final = after.board.readings.all_changes(
+      before.board.readings,
+      ((tremor, _), was, now) => was is none or (now is none and not after.tremors.has(tremor)),
+    )
+    tx.guard_rule("a reading stays as it is until its tremor is forgotten", readings_are_final)
+
+    readings_were_picked = after.board.readings.all_changes(
+      before.board.readings,
+      ((tremor, _), _, now) => now is not some(reading) or before.may_publish(tremor, reading),
+    )
+    tx.guard_rule("a reading is its observer's own pick of an open tremor", readings_were_picked)
   }
+}
+
+fn State.may_publish(self, tremor: TremorNumber, reading: Reading) -> Bool {
+  sheet = @sheets.get((tremor, reading.observer)) else return false
+  calendar.is_open(tremor, @latest) and sheet.traces.any(trace => {
+    trace.stage is :picked(pick) and pick.ring(trace.station) == reading.ring
+  })
 }
 
 pub fn State.new() -> State { State {} }

@@ -1,6 +1,7 @@
 // How waves travel, and what the gap between two of them says about where they came from.
 must only panic explicitly
 
+import bytes { Bytes }
 import ./island { Square, squared_distance }
 
 // A trace covers this many seconds, one in each column.
@@ -24,6 +25,16 @@ pub fn gap_between_waves(source: Square, station: Square) -> Second {
 
 // The places that could have made a gap at a station.
 pub data Ring { station: Square, gap: Second, tolerance: Tolerance }
+
+pub Ring is Bytes
+
+pub Ring is Shown {
+  fn text(self) -> Text {
+    nearest = F64(max(@gap - @tolerance, 0)) / 2.0
+    farthest = F64(@gap + @tolerance) / 2.0
+    "gap {@gap} +/- {@tolerance} s, so {nearest} to {farthest} squares from {@station}"
+  }
+}
 
 // A square fits if twice its distance is within the tolerance of the gap, limits included. Both
 // sides are squared, and the distance is worked out apart from the code's.

@@ -1,0 +1,39 @@
+// These tests break each rule in `State.rules` on purpose, which the commands never do.
+import ./games { new_game, play, shake }
+import ./waves { Ring }
+
+const station = Square { column: 8, row: 4 }
+const picked_ring = Ring { station, gap: 20, tolerance: 2 }
+
+// Returns whether the rules allow an edit, in a game where Ann has picked tremor 1 at I5, and Bob
+// has published a reading of it.
+fn is_allowed(make_edit: fn(edit State) fails Refusal) -> Bool {
+  var before = new_game()
+  shake(edit before)
+  _ = play(edit before, "ann", "pick 1 I5 10 30")
+  _ = play(edit before, "bob", "pick 1 S4 10 30")
+  _ = play(edit before, "bob", "publish 1")
+
+  var after = copy before, tx = saved_state.fake_tx("", Moment.epoch())
+  make_edit(edit after)
+  saved_state.run_rules(before, after, edit tx)
+  tx.broken_rule is none
+}
+
+test "only what an observer has picked can be published in their name" {
+  expect is_allowed(state => { _ = state.board.post(1, "ann", picked_ring) })
+  expect not is_allowed(state => { _ = state.board.post(1, "bob", picked_ring) })
+  expect not is_allowed(state => { _ = state.board.post(2, "ann", picked_ring) })
+  expect not is_allowed(state => {
+    _ = state.board.post(1, "ann", Ring { ..picked_ring, gap: 9 })
+  })
+}
+
+test "a reading stays until its tremor is forgotten" {
+  expect not is_allowed(state => state.board.forget(1))
+}
+
+test "a name can't be given a new key" {
+  expect not is_allowed(state => state.observers.put("ann", Observer("another key")))
+  expect not is_allowed(state => state.observers.remove("ann"))
+}
