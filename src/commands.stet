@@ -1,5 +1,6 @@
 // Sends each query and action to the module that carries it out. Nothing here waits, so a whole
 // game can be played on a plain State.
+import ./atlas
 import ./desk
 import ./help
 import ./observers { Name }
@@ -15,6 +16,11 @@ pub fn answer(state: State, viewer: Name?, query: Query) -> Text {
     :help => help.commands()
     :island => stations.show_island(state, viewer)
     :trace(tremor) => desk.show_traces(state, signed_in(viewer), tremor else state.latest)
+    :map(named, choice) => {
+      tremor = named else state.latest
+      state.check_tremor(tremor)
+      atlas.show_map(state.board, tremor, choice)
+    }
     :practice(drill) => practice.show(drill)
     :check_practice(drill, guess) => practice.check_answer(drill, guess)
   }

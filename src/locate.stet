@@ -8,6 +8,8 @@ import ./waves { is_within_tolerance, Ring }
 // A tremor's readings are numbered from 1, in the order that they were published.
 pub data Reading { number: Int, observer: Name, ring: Ring }
 
+pub fn Reading.describe(self) -> Text { "{"{@number}".pad_start(4)}  {@observer}: {@ring}" }
+
 spec fn fits_every(readings: [Reading], square: Square) -> Bool {
   every reading in readings { is_within_tolerance(reading.ring, square) }
 }
@@ -98,6 +100,8 @@ fn narrowing_readings(readings: [Reading]) -> List<Reading> {
 
 // The largest group of readings that share a square. Among equals, the first square decides.
 pub fn largest_agreement(readings: [Reading]) -> List<Reading> {
+  claim every reading in result { readings.has(reading) }
+
   best = island.all_squares().max_by(square => readings.count(reading => reading.ring.fits(square)))
     else panic("the grid has squares")
   readings.filter(reading => reading.ring.fits(best))

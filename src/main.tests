@@ -145,3 +145,17 @@ test "a pick is published once, though two connections ask at once" {
     expect replies.has("! There's no new pick to publish.")
   })
 }
+
+test "whatever fails, readings are published whole or not at all, and confirmed ones are kept" {
+  with_server(() => {
+    login = ann_picks()
+    reply = simulate(() => send("ann", "publish 1"))
+
+    _ = send("later", login)
+    map = send("later", "map 1")
+    was_saved = map.starts_with("Tremor 1, from 2 of 2")
+    expect was_saved
+      or (map.starts_with("Tremor 1, from 0 of 0") and not reply.contains("Published"))
+    expect send("later", "trace 1").count("Published") == if was_saved { 2 } else { 0 }
+  })
+}

@@ -1,5 +1,6 @@
 // Turns a line from a player into a request. Letter case never matters.
 import ./calendar { TremorNumber }
+import ./choices { Choice, Selector }
 import ./island { Square }
 import ./observers { Name }
 import ./refusal { Refusal }
@@ -18,6 +19,7 @@ pub table Verb | arguments: Str                  | purpose: Str {
   trace        | "[TREMOR]"                      | "see what your stations recorded"
   pick         | "TREMOR SQUARE FAST SLOW [TOL]" | "mark the two arrivals, in private"
   publish      | "TREMOR [SQUARE]"               | "make your picks public, for good"
+  map          | "[TREMOR [CHOICE]]"             | "see the squares that fit its readings"
   practice     | "[N [FAST SLOW]]"               | "try a practice trace, and check it"
   help         | ""                              | "show this list"
   quit         | ""                              | "leave"
@@ -33,6 +35,7 @@ pub type Query =
   | help
   | island
   | trace(TremorNumber?)
+  | map(TremorNumber?, Choice)
   | practice(Int)
   | check_practice(Int, Arrivals)
 
@@ -61,6 +64,8 @@ pub fn parse(line: [u8]) -> Request {
     }
     (:publish, [tremor]) => :action(:publish(parse_tremor(tremor), none))
     (:publish, [tremor, station]) => :action(:publish(parse_tremor(tremor), parse_square(station)))
+    (:map, []) => :query(:map(none, :all))
+    (:map, [tremor, ..]) => :query(:map(parse_tremor(tremor), parse_choice(words[2..])))
     (:practice, []) => :query(:practice(1))
     (:practice, [drill]) => :query(:practice(parse_number(drill)))
     (:practice, [drill, fast, slow]) =>
@@ -92,4 +97,18 @@ fn parse_arrivals(fast_word: Str, slow_word: Str) -> Arrivals {
 fn parse_tolerance(word: Str?) -> Tolerance {
   seconds = parse_number(word else return default_tolerance)
   Tolerance.of(seconds) else fail Refusal.bad_tolerance
+}
+
+fn parse_choice(words: [Str]) -> Choice {
+  match words {
+    [] => :all
+    ["agreed"] => :agreed
+    ["only", _, ..] => :only(words[1..].map(word => parse_selector(word)))
+    ["without", _, ..] => :without(words[1..].map(word => parse_selector(word)))
+    else => fail Refusal.bad_choice
+  }
+}
+
+fn parse_selector(word: Str) -> Selector {
+  if word.to_int() is some(number) { :number(number) } else { :observer(parse_name(word)) }
 }

@@ -15,6 +15,7 @@ pub type Refusal =
   | bad_number
   | bad_arrivals
   | bad_tolerance
+  | bad_choice
   | at_sea(Square)
   | already_planted(Square)
   | no_spare_station
@@ -26,6 +27,8 @@ pub type Refusal =
   | no_trace(Square)
   | nothing_picked
   | already_published(Square)
+  | no_such_reading(Int)
+  | no_readings_by(Text)
 
 pub fn Refusal.message(self) -> Text {
   match self {
@@ -42,6 +45,7 @@ pub fn Refusal.message(self) -> Text {
     :bad_number => "That should be a whole number."
     :bad_arrivals => "Arrivals are seconds from 0 to 75, and the fast wave's comes first."
     :bad_tolerance => "A tolerance is from 1 to 5 seconds."
+    :bad_choice => "Choose readings like this: only 1 3, without bob, or agreed"
     :at_sea(square) => "{square} is at sea."
     :already_planted(square) => "You have a station at {square} already."
     :no_spare_station => "All your stations are planted. Lift one first."
@@ -53,5 +57,7 @@ pub fn Refusal.message(self) -> Text {
     :no_trace(square) => "You had no station at {square} during that tremor."
     :nothing_picked => "There's no new pick to publish."
     :already_published(square) => "Your reading from {square} is published, and that's final."
+    :no_such_reading(number) => "There's no reading {number} to choose."
+    :no_readings_by(name) => "There's no reading by {name} to choose."
   }
 }
