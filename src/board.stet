@@ -36,4 +36,8 @@ pub fn Board.readings_of(self, tremor: TremorNumber) -> List<Reading> {
   @readings.all().under(tremor).values()
 }
 
+pub fn Board.readings_by(self, tremor: TremorNumber, observer: Name) -> List<Reading> {
+  @readings.all_by(it => it.trace).under((tremor, observer)).values()
+}
+
 pub fn Board.forget(edit self, tremor: TremorNumber) { _ = @readings.remove_range(:under(tremor)) }

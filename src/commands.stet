@@ -7,6 +7,7 @@ import ./observers { Name }
 import ./practice
 import ./protocol { Action, Query }
 import ./refusal { Refusal }
+import ./reports
 import ./state { State }
 import ./stations
 
@@ -16,11 +17,13 @@ pub fn answer(state: State, viewer: Name?, query: Query) -> Text {
     :help => help.commands()
     :island => stations.show_island(state, viewer)
     :trace(tremor) => desk.show_traces(state, signed_in(viewer), tremor else state.latest)
+    :readings(tremor, first) => reports.list_readings(state, tremor else state.latest, first)
     :map(named, choice) => {
       tremor = named else state.latest
       state.check_tremor(tremor)
       atlas.show_map(state.board, tremor, choice)
     }
+    :scores => reports.list_scores(state, viewer)
     :practice(drill) => practice.show(drill)
     :check_practice(drill, guess) => practice.check_answer(drill, guess)
   }

@@ -1,10 +1,12 @@
 // Helpers that play on a plain State, with no server.
 import random
 import ./commands
+import ./island
 import ./observers { Name }
 import ./protocol
 import ./seasons
 import ./state { State }
+import ./waves
 
 // Ann and Bob have each planted three stations, and nothing has shaken yet.
 pub fn new_game() -> State {
@@ -35,4 +37,16 @@ pub fn play(edit state: State, name: Name, line: Str) -> Text {
 pub fn ask(state: State, viewer: Name?, line: Str) -> Text {
   :query(query) = protocol.parse(line) else panic("that isn't a query")
   commands.answer(state, viewer, query)
+}
+
+// The gap that the latest tremor's main source made at a station.
+pub fn true_gap(state: State, station: Str) -> Int {
+  square = island.Square.parse(station) else panic("no such square")
+  waves.gap_between_waves(state.tremor(state.latest).sources[0].square, square)
+}
+
+pub fn publish_gap(edit state: State, name: Name, station: Str, gap: Int, tolerance: Int) {
+  latest = state.latest
+  _ = play(edit state, name, "pick {latest} {station} 0 {gap} {tolerance}")
+  _ = play(edit state, name, "publish {latest}")
 }

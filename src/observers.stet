@@ -1,4 +1,4 @@
-// A player's account, and the stations that they have planted.
+// A player's account, with their stations and their points.
 import codec
 import sha256
 import server/store
@@ -16,8 +16,12 @@ fn is_name(text: Str) -> Bool {
     and text.bytes.all(byte => byte is 'a'..='z' | '0'..='9' | '_')
 }
 
-pub type Observer { pub readonly key_hash: [u8; 32], pub readonly stations: List<Square> = [] }
-  where stations.size <= max_stations
+pub type Observer {
+  pub readonly key_hash: [u8; 32],
+  pub readonly stations: List<Square> = [],
+  pub readonly season_points: Int = 0,
+  pub readonly total_points: Int = 0,
+} where stations.size <= max_stations
   // Two stations on one square would let an observer be paid twice for one trace.
   claim every station in @stations { @stations.count(other => other == station) == 1 }
 
@@ -43,3 +47,10 @@ pub fn Observer.lift(edit self, square: Square) {
   if not @stations.has(square) { fail Refusal.no_station(square) }
   @stations.retain(station => station != square)
 }
+
+pub fn Observer.award(edit self, points: Int) {
+  @season_points += points
+  @total_points += points
+}
+
+pub fn Observer.begin_season(edit self) { @season_points = 0 }

@@ -19,7 +19,9 @@ pub table Verb | arguments: Str                  | purpose: Str {
   trace        | "[TREMOR]"                      | "see what your stations recorded"
   pick         | "TREMOR SQUARE FAST SLOW [TOL]" | "mark the two arrivals, in private"
   publish      | "TREMOR [SQUARE]"               | "make your picks public, for good"
+  readings     | "[TREMOR [FIRST]]"              | "list what has been published"
   map          | "[TREMOR [CHOICE]]"             | "see the squares that fit its readings"
+  scores       | ""                              | "see who leads the season"
   practice     | "[N [FAST SLOW]]"               | "try a practice trace, and check it"
   help         | ""                              | "show this list"
   quit         | ""                              | "leave"
@@ -35,7 +37,9 @@ pub type Query =
   | help
   | island
   | trace(TremorNumber?)
+  | readings(TremorNumber?, first: Int)
   | map(TremorNumber?, Choice)
+  | scores
   | practice(Int)
   | check_practice(Int, Arrivals)
 
@@ -64,8 +68,12 @@ pub fn parse(line: [u8]) -> Request {
     }
     (:publish, [tremor]) => :action(:publish(parse_tremor(tremor), none))
     (:publish, [tremor, station]) => :action(:publish(parse_tremor(tremor), parse_square(station)))
+    (:readings, []) => :query(:readings(none, 1))
+    (:readings, [tremor]) => :query(:readings(parse_tremor(tremor), 1))
+    (:readings, [tremor, first]) => :query(:readings(parse_tremor(tremor), parse_number(first)))
     (:map, []) => :query(:map(none, :all))
     (:map, [tremor, ..]) => :query(:map(parse_tremor(tremor), parse_choice(words[2..])))
+    (:scores, []) => :query(:scores)
     (:practice, []) => :query(:practice(1))
     (:practice, [drill]) => :query(:practice(parse_number(drill)))
     (:practice, [drill, fast, slow]) =>

@@ -2,6 +2,7 @@
 import random { Rng }
 import ./calendar
 import ./geology
+import ./scoring
 import ./sheets { Sheet }
 import ./state { State }
 
@@ -9,7 +10,7 @@ import ./state { State }
 pub fn tremble(edit state: State, edit rng: Rng) {
   next = state.latest + 1
   for tremor in calendar.closed_between(state.latest, next) { close(edit state, tremor) }
-  if next == calendar.first_of_season(next) { state.faults = geology.new_faults(edit rng) }
+  if next == calendar.first_of_season(next) { begin_season(edit state, edit rng) }
 
   state.latest = next
   state.tremors.insert(next, geology.new_tremor(edit rng, state.faults))
@@ -23,7 +24,21 @@ pub fn tremble(edit state: State, edit rng: Rng) {
 }
 
 fn close(edit state: State, tremor: calendar.TremorNumber) {
+  truth = state.tremor(tremor)
+  for reading in state.board.readings_of(tremor) {
+    points = scoring.reading_points(reading.ring, truth)
+    state.edit_observer(reading.observer, observer => observer.award(points))
+  }
+
   _ = state.sheets.remove_range(:under(tremor))
+}
+
+fn begin_season(edit state: State, edit rng: Rng) {
+  for name in state.observers.all().keys() {
+    state.edit_observer(name, observer => observer.begin_season())
+  }
+
+  state.faults = geology.new_faults(edit rng)
 }
 
 fn forget(edit state: State, tremor: calendar.TremorNumber) {

@@ -37,6 +37,15 @@ pub State is saved_state.Stored {
     )
     tx.guard_rule("a name never passes to someone else", names_are_kept)
 
+    tx.guard_rule("time moves on by one tremor at most", after.latest - before.latest is 0 | 1)
+
+    points_wait = after.latest != before.latest
+      or after.observers.all_changes(
+        before.observers,
+        (_, was, now) => (was?.total_points else 0) == (now?.total_points else 0),
+      )
+    tx.guard_rule("points are paid only as time moves on", points_wait)
+
     readings_are_final = after.board.readings.all_changes(
       before.board.readings,
       ((tremor, _), was, now) => was is none or (now is none and not after.tremors.has(tremor)),
@@ -71,7 +80,7 @@ pub fn State.observer(self, name: Name) -> Observer {
   @observers.get(name) else panic("observers are never removed")
 }
 
-pub fn State.edit_observer(edit self, name: Name, make_edit: fn(edit Observer) fails Refusal) {
+pub fn State.edit_observer<E>(edit self, name: Name, make_edit: fn(edit Observer) fails E) fails E {
   var observer = @observer(name)
   make_edit(edit observer)
   @observers.put(name, observer)

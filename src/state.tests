@@ -37,3 +37,10 @@ test "a name can't be given a new key" {
   expect not is_allowed(state => state.observers.put("ann", Observer("another key")))
   expect not is_allowed(state => state.observers.remove("ann"))
 }
+
+test "time can't skip or go back, and only its passing pays points" {
+  expect is_allowed(state => shake(edit state))
+  expect not is_allowed(state => shake(edit state, 2))
+  expect not is_allowed(state => { state.latest = 0 })
+  expect not is_allowed(state => state.edit_observer("bob", bob => bob.award(5)))
+}

@@ -58,7 +58,7 @@ pub fn handle_connection(edit connection: listener.Connection) {
 fn news_since(last_told: TremorNumber, viewer: Name?) -> (Text?, TremorNumber) {
   state = database.state()
   if state.latest == last_told { return (none, last_told) }
-  (news.latest(state, viewer), state.latest)
+  (news.since(state, viewer, last_told), state.latest)
 }
 
 fn Session.reply_to(edit self, line: [u8]) -> Text {
