@@ -5,6 +5,7 @@ import ./desk
 import ./help
 import ./observers { Name }
 import ./practice
+import ./predictions
 import ./protocol { Action, Query }
 import ./refusal { Refusal }
 import ./reports
@@ -23,6 +24,8 @@ pub fn answer(state: State, viewer: Name?, query: Query) -> Text {
       state.check_tremor(tremor)
       atlas.show_map(state.board, tremor, choice)
     }
+    :prediction => predictions.show(state, signed_in(viewer))
+    :last_faults => predictions.show_last_faults(state, viewer)
     :scores => reports.list_scores(state, viewer)
     :practice(drill) => practice.show(drill)
     :check_practice(drill, guess) => practice.check_answer(drill, guess)
@@ -36,6 +39,8 @@ pub fn perform(edit state: State, name: Name, action: Action) -> Text {
     :lift(square) => stations.lift(edit state, name, square)
     :pick(tremor, station, pick) => desk.pick(edit state, name, tremor, station, pick)
     :publish(tremor, station) => desk.publish(edit state, name, tremor, station)
+    :predict(corners) => predictions.predict(edit state, name, corners)
+    :erase(corners) => predictions.erase(edit state, name, corners)
   }
 }
 

@@ -1,6 +1,7 @@
 // What a connected player is told, unasked, when the island's time moves on.
 import ./calendar { TremorNumber }
 import ./observers { Name }
+import ./predictions
 import ./reports
 import ./state { State }
 
@@ -10,6 +11,12 @@ pub fn since(state: State, viewer: Name?, last_told: TremorNumber) -> Text {
   if viewer is some(name) {
     closed = calendar.closed_between(last_told, state.latest)
     lines.append(closed.filter_map(tremor => judgments(state, name, tremor)))
+  }
+
+  season = calendar.season_of(state.latest)
+  if season > calendar.season_of(last_told) {
+    lines.push("Season {season - 1} is over, and the faults have moved. See where they ran: faults")
+    lines.push(predictions.outcome(state, viewer))
   }
 
   lines.push(announce(state, viewer, state.latest))
@@ -31,5 +38,6 @@ fn announce(state: State, viewer: Name?, tremor: TremorNumber) -> Text {
     "You had no station up."
   }
 
-  "The ground shakes! This is tremor {tremor}. {advice}"
+  warning = if calendar.tremors_left_in_season(tremor) == 0 { ", the season's last" } else { "" }
+  "The ground shakes! This is tremor {tremor}{warning}. {advice}"
 }

@@ -1,11 +1,13 @@
-// A player's account, with their stations and their points.
+// A player's account, with their stations, their prediction and their points.
 import codec
 import sha256
 import server/store
 import ./island { Square }
 import ./refusal { Refusal }
+import ./scoring
 
 pub const max_stations = 3
+pub const max_predicted = 40
 
 // Other players see a name, so it can't hold anything that would disturb their screens.
 pub type Name = Text where is_name(it)
@@ -16,12 +18,16 @@ fn is_name(text: Str) -> Bool {
     and text.bytes.all(byte => byte is 'a'..='z' | '0'..='9' | '_')
 }
 
+pub data SeasonResult { prediction: List<Square> = [], points: Int = 0 }
+
 pub type Observer {
   pub readonly key_hash: [u8; 32],
   pub readonly stations: List<Square> = [],
+  pub readonly prediction: Set<Square> = Set(),
   pub readonly season_points: Int = 0,
   pub readonly total_points: Int = 0,
-} where stations.size <= max_stations
+  pub readonly last_season: SeasonResult = SeasonResult {},
+} where stations.size <= max_stations and prediction.size <= max_predicted
   // Two stations on one square would let an observer be paid twice for one trace.
   claim every station in @stations { @stations.count(other => other == station) == 1 }
 
@@ -48,9 +54,31 @@ pub fn Observer.lift(edit self, square: Square) {
   @stations.retain(station => station != square)
 }
 
+pub fn Observer.predict(edit self, squares: [Square]) {
+  if squares.first_where(square => not square.is_land()) is some(wet) { fail Refusal.at_sea(wet) }
+  extended = @prediction.union(Set.of(squares))
+  if extended.size > max_predicted { fail Refusal.prediction_too_large }
+  @prediction = extended
+}
+
+pub fn Observer.erase(edit self, squares: [Square]) {
+  @prediction.retain(square => not squares.has(square))
+}
+
 pub fn Observer.award(edit self, points: Int) {
   @season_points += points
   @total_points += points
 }
 
-pub fn Observer.begin_season(edit self) { @season_points = 0 }
+pub fn Observer.end_season(edit self, faults: [Square]) {
+  // A prediction is used up as it's paid, so it can't be paid again.
+  claim @total_points
+    == old @total_points + scoring.prediction_points((old @prediction).keys(), faults)
+  claim @prediction.is_empty()
+
+  prediction = @prediction.keys()
+  @award(scoring.prediction_points(prediction, faults))
+  @last_season = SeasonResult { prediction, points: @season_points }
+  @prediction = Set()
+  @season_points = 0
+}

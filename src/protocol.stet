@@ -21,6 +21,9 @@ pub table Verb | arguments: Str                  | purpose: Str {
   publish      | "TREMOR [SQUARE]"               | "make your picks public, for good"
   readings     | "[TREMOR [FIRST]]"              | "list what has been published"
   map          | "[TREMOR [CHOICE]]"             | "see the squares that fit its readings"
+  predict      | "[SQUARE...]"                   | "draw a fault through these squares"
+  erase        | "SQUARE... | all"               | "rub out some or all of that"
+  faults       | ""                              | "see the last season's faults"
   scores       | ""                              | "see who leads the season"
   practice     | "[N [FAST SLOW]]"               | "try a practice trace, and check it"
   help         | ""                              | "show this list"
@@ -39,6 +42,8 @@ pub type Query =
   | trace(TremorNumber?)
   | readings(TremorNumber?, first: Int)
   | map(TremorNumber?, Choice)
+  | prediction
+  | last_faults
   | scores
   | practice(Int)
   | check_practice(Int, Arrivals)
@@ -48,6 +53,8 @@ pub type Action =
   | lift(Square)
   | pick(TremorNumber, Square, Pick)
   | publish(TremorNumber, Square?)
+  | predict(corners: List<Square>)
+  | erase(corners: List<Square>)
 
 pub fn parse(line: [u8]) -> Request {
   text = line.utf8_lossy().lower_ascii()
@@ -73,6 +80,11 @@ pub fn parse(line: [u8]) -> Request {
     (:readings, [tremor, first]) => :query(:readings(parse_tremor(tremor), parse_number(first)))
     (:map, []) => :query(:map(none, :all))
     (:map, [tremor, ..]) => :query(:map(parse_tremor(tremor), parse_choice(words[2..])))
+    (:predict, []) => :query(:prediction)
+    (:predict, corners) => :action(:predict(corners.map(word => parse_square(word))))
+    (:erase, ["all"]) => :action(:erase([]))
+    (:erase, [_, ..]) => :action(:erase(words[1..].map(word => parse_square(word))))
+    (:faults, []) => :query(:last_faults)
     (:scores, []) => :query(:scores)
     (:practice, []) => :query(:practice(1))
     (:practice, [drill]) => :query(:practice(parse_number(drill)))

@@ -29,6 +29,8 @@ pub type Refusal =
   | already_published(Square)
   | no_such_reading(Int)
   | no_readings_by(Text)
+  | prediction_too_large
+  | first_season
 
 pub fn Refusal.message(self) -> Text {
   match self {
@@ -59,5 +61,7 @@ pub fn Refusal.message(self) -> Text {
     :already_published(square) => "Your reading from {square} is published, and that's final."
     :no_such_reading(number) => "There's no reading {number} to choose."
     :no_readings_by(name) => "There's no reading by {name} to choose."
+    :prediction_too_large => "A prediction covers 40 squares at most. Erase some first."
+    :first_season => "The faults stay hidden until the first season ends."
   }
 }

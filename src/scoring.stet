@@ -2,6 +2,7 @@
 must only panic explicitly
 
 import ./geology { Tremor }
+import ./island { Square, squared_distance }
 import ./waves { Ring }
 
 const missed_reading = -3
@@ -17,6 +18,22 @@ pub fn reading_points(ring: Ring, tremor: Tremor) -> Int {
     == any source in tremor.sources { waves.is_within_tolerance(ring, source.square) }
 
   if is_sound(ring, tremor) { 6 - ring.tolerance } else { missed_reading }
+}
+
+pub table Accuracy | points: Int | symbol: u8 | description: Str {
+  on_fault         | 10          | '*'        | "on a fault"
+  beside_fault     | 3           | '+'        | "beside one"
+  wide             | -4          | 'x'        | "elsewhere"
+}
+
+// Squares that touch at a corner are beside each other too.
+pub fn accuracy(square: Square, faults: [Square]) -> Accuracy {
+  if faults.has(square) { return :on_fault }
+  if faults.any(fault => squared_distance(fault, square) <= 2) { :beside_fault } else { :wide }
+}
+
+pub fn prediction_points(predicted: [Square], faults: [Square]) -> Int {
+  predicted.sum(square => accuracy(square, faults).points)
 }
 
 pub fn signed(points: Int) -> Text {

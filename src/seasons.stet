@@ -10,7 +10,8 @@ import ./state { State }
 pub fn tremble(edit state: State, edit rng: Rng) {
   next = state.latest + 1
   for tremor in calendar.closed_between(state.latest, next) { close(edit state, tremor) }
-  if next == calendar.first_of_season(next) { begin_season(edit state, edit rng) }
+  if calendar.tremors_left_in_season(state.latest) == 0 { end_season(edit state) }
+  if next == calendar.first_of_season(next) { state.faults = geology.new_faults(edit rng) }
 
   state.latest = next
   state.tremors.insert(next, geology.new_tremor(edit rng, state.faults))
@@ -33,12 +34,13 @@ fn close(edit state: State, tremor: calendar.TremorNumber) {
   _ = state.sheets.remove_range(:under(tremor))
 }
 
-fn begin_season(edit state: State, edit rng: Rng) {
+fn end_season(edit state: State) {
+  faults = state.faults
   for name in state.observers.all().keys() {
-    state.edit_observer(name, observer => observer.begin_season())
+    state.edit_observer(name, observer => observer.end_season(faults))
   }
 
-  state.faults = geology.new_faults(edit rng)
+  state.revealed_faults = faults
 }
 
 fn forget(edit state: State, tremor: calendar.TremorNumber) {

@@ -16,6 +16,7 @@ pub type State {
   pub observers: store.Table<Name, Observer> = store.Table(),
   pub latest: TremorNumber = 0,
   pub board: Board = Board(),
+  pub revealed_faults: List<Square> = [],  // These are the last season's.
 
   // These are secret until the season ends.
   pub faults: List<Square> = [],

@@ -1,0 +1,78 @@
+// Predicting where the faults run, and seeing how that turned out.
+import ./calendar
+import ./chart { Chart }
+import ./island { Square }
+import ./observers { Name, Observer }
+import ./refusal { Refusal }
+import ./scoring { Accuracy }
+import ./state { State }
+
+pub fn predict(edit state: State, name: Name, corners: [Square]) -> Text {
+  state.edit_observer(name, observer => observer.predict(island.path(corners)))
+  show(state, name)
+}
+
+// With no corners, this erases it all.
+pub fn erase(edit state: State, name: Name, corners: [Square]) -> Text {
+  squares = if corners.is_empty() { island.all_squares() } else { island.path(corners) }
+  state.edit_observer(name, observer => observer.erase(squares))
+  show(state, name)
+}
+
+pub fn show(state: State, name: Name) -> Text {
+  prediction = state.observer(name).prediction
+  var drawing = Chart()
+  drawing.mark(prediction.keys(), '?')
+  rewards = Accuracy.all.map(each => "{scoring.signed(each.points)} {each.description}")
+  """
+    {drawing.draw()}
+    ? your prediction, on {prediction.size} of the {observers.max_predicted} squares that it may cover
+    When the season ends, each earns {rewards.join(", ")}.
+    """
+}
+
+// The last season's faults. Those of this season are never shown.
+pub fn show_last_faults(state: State, viewer: Name?) -> Text {
+  if state.revealed_faults.is_empty() { fail Refusal.first_season }
+  faults = state.revealed_faults
+  predicted: List<Square> = if viewer is some(name) {
+    state.observer(name).last_season.prediction
+  } else {
+    []
+  }
+
+  var drawing = Chart()
+  drawing.mark(faults, '#')
+  for square in predicted {
+    drawing.mark([square], scoring.accuracy(square, faults).symbol)
+  }
+
+  """
+    The faults of season {calendar.season_of(state.latest) - 1}
+    {drawing.draw()}
+    # fault   You predicted: * on one   + beside one   x elsewhere
+    {outcome(state, viewer)}
+    """
+}
+
+// Says who won the last season, and how the viewer did.
+pub fn outcome(state: State, viewer: Name?) -> Text {
+  result = winners(state)
+  name = viewer else return result
+  last = state.observer(name).last_season
+  earned = scoring.prediction_points(last.prediction, state.revealed_faults)
+  "{result} Your prediction earned {scoring.signed(earned)}, and you finished on {last.points}."
+}
+
+fn winners(state: State) -> Text {
+  var best = 0, names = List<Name>()
+  for row in state.observers.all() {
+    points = row.value().last_season.points
+    if points > best { (best, names) = (points, []) }
+    if points == best { names.push(row.key()) }
+  }
+
+  if best == 0 { return "Nobody won it." }
+  who = if names.size <= 3 { names.join(" and ") } else { "{names.size} observers" }
+  "It was won by {who}, with {best.with_noun("point", "points")}."
+}

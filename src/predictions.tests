@@ -1,0 +1,49 @@
+import ./games { ask, new_game, play, shake }
+import ./news
+
+fn square(name: Str) -> Square { Square.parse(name) else panic("no such square") }
+
+test "a prediction is drawn and erased along lines, within its limit" {
+  var state = new_game()
+  expect play(edit state, "ann", "predict D8 W8 W9").contains("on 21 of the 40 squares")
+  expect play(edit state, "ann", "predict D7 W7") fails :prediction_too_large
+  expect play(edit state, "ann", "predict D7 V7 V8").contains("on 40 of the 40 squares")
+  expect play(edit state, "ann", "erase D8 H8").contains("on 35 of the 40 squares")
+  expect play(edit state, "ann", "predict J17 Q17") fails :at_sea(_)
+  expect ask(state, "bob", "predict").contains("on 0 of the 40 squares")
+  expect play(edit state, "ann", "erase all").contains("on 0 of the 40 squares")
+}
+
+test "a prediction is settled once, against the faults of its own season" {
+  var state = new_game()
+  shake(edit state, 20)
+  state.faults = island.path([square("F8"), square("P8")])
+  _ = play(edit state, "ann", "predict O8 R8")
+  _ = play(edit state, "ann", "predict P8")
+  _ = play(edit state, "bob", "predict F10")
+  expect ask(state, "ann", "faults") fails :first_season
+
+  shake(edit state)
+  expect news.since(state, "ann", 20).lines()[1]
+    == "* It was won by ann, with 19 points. Your prediction earned +19, and you finished on 19."
+  expect ask(state, "ann", "faults").contains("\n 8    , . . . # # # # # # # # # * * + x . ")
+  expect ask(state, none, "faults").contains("\n 8    , . . . # # # # # # # # # # # . . . ")
+  expect state.faults != state.revealed_faults
+
+  shake(edit state, 20)
+  expect state.observer("ann").total_points == 19 and state.observer("bob").total_points == -4
+  expect ask(state, none, "faults").ends_with("Nobody won it.")
+}
+
+test "a prediction made before the first tremor counts" {
+  var state = new_game()
+  _ = play(edit state, "ann", "predict F8")
+  shake(edit state)
+  expect state.observer("ann").prediction.size == 1
+}
+
+test "guessing blindly loses points" (seed: u64) {
+  var state = new_game()
+  shake(edit state, seed: seed)
+  expect scoring.prediction_points(island.land(), state.faults) < 0
+}
