@@ -41,3 +41,44 @@ fn report_conflict(tremor: TremorNumber, blamed: [Reading]) -> Text {
     Leave some out with: map {tremor} without NUMBER, or: map {tremor} agreed
     """
 }
+
+// Lays the season's maps over each other, so that the faults show as lines of tremors.
+pub fn show_survey(board: Board, latest: TremorNumber, choice: Choice) -> Text {
+  tremors = calendar.season_so_far(latest)
+  choice.check_selectors(tremors.flat_map(tremor => board.readings_of(tremor)))
+
+  var counts = Map<Square, Int>()
+  var pinned = List<Int>(), vague = List<Int>(), conflicting = List<Int>()
+  for tremor in tremors {
+    match locate.locate(choice.apply(board.readings_of(tremor))) {
+      :area(squares) if squares.size <= max_pinned_area => {
+        pinned.push(tremor)
+        for square in squares { counts.increment(square) }
+      }
+      :area(_) => vague.push(tremor)
+      :conflict(_) => conflicting.push(tremor)
+    }
+  }
+
+  var drawing = Chart()
+  for square, count in counts {
+    drawing.mark([square], if count > 9 { '+' } else { u8(48 + count) })
+  }
+
+  var lines: List<Text> = [
+    "Survey of season {calendar.season_of(latest)}",
+    drawing.draw(),
+    "A digit counts the pinned tremors that fit there. Quarries shake too!",
+    "Pinned to {max_pinned_area} squares or fewer: {list_tremors(pinned)}",
+    "Too vague to draw: {list_tremors(vague)}",
+  ]
+  if not conflicting.is_empty() {
+    lines.push("CONFLICT, so not drawn: {list_tremors(conflicting)}. Try: survey agreed")
+  }
+
+  lines.join("\n")
+}
+
+fn list_tremors(tremors: [Int]) -> Text {
+  if tremors.is_empty() { "none" } else { tremors.map(tremor => "{tremor}").join(" ") }
+}

@@ -51,3 +51,28 @@ test "a choice has to name readings that exist" {
   expect ask(state, none, "map 1 {each("only", "2", "agreed 1")}") fails :bad_choice
   expect ask(state, none, "map 2") fails :no_such_tremor(2)
 }
+
+test "the survey draws pinned tremors, and reports the others" {
+  var state = located_game()
+  shake(edit state, 2)
+  for pick in ["I5 0 7", "N11 0 8"] { _ = play(edit state, "ann", "pick 2 {pick} 1") }
+  _ = play(edit state, "ann", "publish 2")
+  survey = ask(state, none, "survey")
+  expect survey.contains("\n 7      , . . . . . . . . 1 . ")
+  expect survey.contains("\n 8    , . . . . . . . . 2 . . ")
+  expect survey.ends_with("fewer: 1 2\nToo vague to draw: 3")
+
+  _ = play(edit state, "bob", "pick 2 N11 0 30")
+  _ = play(edit state, "bob", "publish 2")
+  expect verdict(state, "survey") == "CONFLICT, so not drawn: 2. Try: survey agreed"
+  expect ask(state, none, "survey {each("agreed", "without bob")}") == survey
+}
+
+test "a season's survey starts empty" {
+  expect verdict(new_game(), "survey") == "Too vague to draw: none"
+
+  var state = located_game()
+  shake(edit state, 20)
+  expect ask(state, none, "survey").ends_with("fewer: none\nToo vague to draw: 21")
+  expect verdict(state, "map 1") == "1 square fits: K8"
+}

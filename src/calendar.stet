@@ -24,13 +24,14 @@ pub fn is_open(tremor: TremorNumber, latest: TremorNumber) -> Bool {
   first_of_season(latest) <= tremor <= latest and latest - tremor < max_open_tremors
 }
 
-pub fn open_tremors(latest: TremorNumber) -> List<TremorNumber> {
-  var open = List<TremorNumber>()
-  for tremor in max(latest - max_open_tremors, 0)..=latest {
-    if is_open(tremor, latest) { open.push(tremor) }
-  }
+pub fn season_so_far(latest: TremorNumber) -> List<TremorNumber> {
+  var tremors = List<TremorNumber>()
+  for tremor in first_of_season(latest)..=latest { tremors.push(tremor) }
+  tremors
+}
 
-  open
+pub fn open_tremors(latest: TremorNumber) -> List<TremorNumber> {
+  season_so_far(latest).filter(tremor => is_open(tremor, latest))
 }
 
 // The tremors that were open at one time, and are closed at a later one.

@@ -17,6 +17,7 @@ pub fn answer(state: State, viewer: Name?, query: Query) -> Text {
   match query {
     :help => help.commands()
     :island => stations.show_island(state, viewer)
+    :status => reports.show_status(state, viewer)
     :trace(tremor) => desk.show_traces(state, signed_in(viewer), tremor else state.latest)
     :readings(tremor, first) => reports.list_readings(state, tremor else state.latest, first)
     :map(named, choice) => {
@@ -24,6 +25,7 @@ pub fn answer(state: State, viewer: Name?, query: Query) -> Text {
       state.check_tremor(tremor)
       atlas.show_map(state.board, tremor, choice)
     }
+    :survey(choice) => atlas.show_survey(state.board, state.latest, choice)
     :prediction => predictions.show(state, signed_in(viewer))
     :last_faults => predictions.show_last_faults(state, viewer)
     :scores => reports.list_scores(state, viewer)

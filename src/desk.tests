@@ -70,3 +70,13 @@ test "a pick that's left unpublished is lost when its tremor closes" {
   shake(edit state, 4)
   expect play(edit state, "ann", "publish 1") fails :tremor_closed(1)
 }
+
+test "the status shows what's left to do" {
+  var state = new_game()
+  shake(edit state)
+  for station in ["I5", "N11"] { _ = play(edit state, "ann", "pick 1 {station} 3 9") }
+  _ = play(edit state, "ann", "publish 1 I5")
+  overview = "Season 1 has 19 tremors to come.\nTremor 1 is open, with 1 reading."
+  expect ask(state, none, "status") == overview
+  expect ask(state, "ann", "status") == "{overview} Yours: I5 done, N11 to publish, F16 to pick"
+}

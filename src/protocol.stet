@@ -16,11 +16,13 @@ pub table Verb | arguments: Str                  | purpose: Str {
   island       | ""                              | "see the island and its stations"
   plant        | "SQUARE"                        | "set up one of your three stations"
   lift         | "SQUARE"                        | "pick one up, to plant elsewhere"
+  status       | ""                              | "see which tremors are open"
   trace        | "[TREMOR]"                      | "see what your stations recorded"
   pick         | "TREMOR SQUARE FAST SLOW [TOL]" | "mark the two arrivals, in private"
   publish      | "TREMOR [SQUARE]"               | "make your picks public, for good"
   readings     | "[TREMOR [FIRST]]"              | "list what has been published"
   map          | "[TREMOR [CHOICE]]"             | "see the squares that fit its readings"
+  survey       | "[CHOICE]"                      | "see all the season's maps in one"
   predict      | "[SQUARE...]"                   | "draw a fault through these squares"
   erase        | "SQUARE... | all"               | "rub out some or all of that"
   faults       | ""                              | "see the last season's faults"
@@ -39,9 +41,11 @@ pub type Request = join(Name) | login(Name, Text) | quit | query(Query) | action
 pub type Query =
   | help
   | island
+  | status
   | trace(TremorNumber?)
   | readings(TremorNumber?, first: Int)
   | map(TremorNumber?, Choice)
+  | survey(Choice)
   | prediction
   | last_faults
   | scores
@@ -67,6 +71,7 @@ pub fn parse(line: [u8]) -> Request {
     (:island, []) => :query(:island)
     (:plant, [square]) => :action(:plant(parse_square(square)))
     (:lift, [square]) => :action(:lift(parse_square(square)))
+    (:status, []) => :query(:status)
     (:trace, []) => :query(:trace(none))
     (:trace, [tremor]) => :query(:trace(parse_tremor(tremor)))
     (:pick, [tremor, station, fast, slow, ..]) if words.size <= 6 => {
@@ -80,6 +85,7 @@ pub fn parse(line: [u8]) -> Request {
     (:readings, [tremor, first]) => :query(:readings(parse_tremor(tremor), parse_number(first)))
     (:map, []) => :query(:map(none, :all))
     (:map, [tremor, ..]) => :query(:map(parse_tremor(tremor), parse_choice(words[2..])))
+    (:survey, choice) => :query(:survey(parse_choice(choice)))
     (:predict, []) => :query(:prediction)
     (:predict, corners) => :action(:predict(corners.map(word => parse_square(word))))
     (:erase, ["all"]) => :action(:erase([]))

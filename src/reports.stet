@@ -1,4 +1,4 @@
-// Listings of the readings and the scores.
+// Listings of the tremors, the readings and the scores.
 import ./calendar { TremorNumber }
 import ./locate { Reading }
 import ./observers { Name }
@@ -7,6 +7,24 @@ import ./state { State }
 
 const readings_per_page = 50
 const leaders_shown = 20
+
+// Says how far the season has got, and what the viewer has left to do.
+pub fn show_status(state: State, viewer: Name?) -> Text {
+  left = calendar.tremors_left_in_season(state.latest).with_noun("tremor", "tremors")
+  var lines: List<Text> = ["Season {calendar.season_of(state.latest)} has {left} to come."]
+  for tremor in calendar.open_tremors(state.latest) {
+    count = state.board.readings.count_under(tremor).with_noun("reading", "readings")
+    var line = "Tremor {tremor} is open, with {count}."
+    if viewer is some(name) and state.sheets.get((tremor, name)) is some(sheet) {
+      traces = sheet.traces.map(trace => "{trace.station} {trace.stage.description()}")
+      line.add(" Yours: {traces.join(", ")}")
+    }
+
+    lines.push(line)
+  }
+
+  lines.join("\n")
+}
 
 // A reading is judged only when its tremor closes, or players could probe for the source.
 pub fn list_readings(state: State, tremor: TremorNumber, first: Int) -> Text {

@@ -12,6 +12,14 @@ pub fn Pick.ring(self, station: Square) -> Ring {
 
 pub type Stage = blank | picked(Pick) | published(Pick)
 
+pub fn Stage.description(self) -> Str {
+  match self {
+    :blank => "to pick"
+    :picked(_) => "to publish"
+    :published(_) => "done"
+  }
+}
+
 pub data Trace { station: Square, stage: Stage = :blank }
 
 pub data Sheet { traces: List<Trace> }
