@@ -16,6 +16,7 @@ import ./stations
 pub fn answer(state: State, viewer: Name?, query: Query) -> Text {
   match query {
     :help => help.commands()
+    :guide => help.guide
     :island => stations.show_island(state, viewer)
     :status => reports.show_status(state, viewer)
     :trace(tremor) => desk.show_traces(state, signed_in(viewer), tremor else state.latest)

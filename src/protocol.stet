@@ -28,6 +28,7 @@ pub table Verb | arguments: Str                  | purpose: Str {
   faults       | ""                              | "see the last season's faults"
   scores       | ""                              | "see who leads the season"
   practice     | "[N [FAST SLOW]]"               | "try a practice trace, and check it"
+  guide        | ""                              | "learn how to play"
   help         | ""                              | "show this list"
   quit         | ""                              | "leave"
 }
@@ -40,6 +41,7 @@ pub type Request = join(Name) | login(Name, Text) | quit | query(Query) | action
 // Where a tremor is optional, none means the latest.
 pub type Query =
   | help
+  | guide
   | island
   | status
   | trace(TremorNumber?)
@@ -96,6 +98,7 @@ pub fn parse(line: [u8]) -> Request {
     (:practice, [drill]) => :query(:practice(parse_number(drill)))
     (:practice, [drill, fast, slow]) =>
       :query(:check_practice(parse_number(drill), parse_arrivals(fast, slow)))
+    (:guide, []) => :query(:guide)
     (:help, []) => :query(:help)
     (:quit, []) => :quit
     else => fail Refusal.usage(verb.usage())

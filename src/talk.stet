@@ -107,7 +107,11 @@ fn Session.join(edit self, name: Name) -> Text {
   key = observers.new_key()
   database.change(rules.no_caller(), (state, _) => state.join(name, key))
   @observer = name
-  "Welcome, {name}. Keep this line, since it's the only way back in:\nlogin {name} {key}"
+  """
+    Welcome, {name}. Look at the island, and plant three stations: island, guide, help
+    Keep this line, since it's the only way back in:
+    login {name} {key}
+    """
 }
 
 fn Session.log_in(edit self, name: Name, key: Str) -> Text {

@@ -1,0 +1,40 @@
+import random
+import ./games { ask, new_game, play, shake }
+import ./protocol { Verb }
+
+const words = [
+  "1", "2", "0", "-1", "75", "i5", "n11", "a1", "z20", "ann", "only", "without", "agreed", "all",
+]
+
+// A client finds the end of a reply by the empty line.
+fn is_well_formed(reply: Str) -> Bool {
+  reply.bytes.is_ascii() and reply.split('\n').all(line => not line.is_blank())
+}
+
+test "any command is answered in plain lines, or refused" (seed: u64) {
+  var rng = random.new(seed), state = new_game()
+  shake(edit state, 2, seed)
+  for verb in Verb.all {
+    for count in 0..6 {
+      line = "{verb.name} {rng.sample(words, count).join(" ")}"
+      reply = reply_to(edit state, line) catch refusal { refusal.message() }
+      expect is_well_formed(reply)
+    }
+  }
+}
+
+fn reply_to(edit state: State, line: Str) -> Text {
+  match protocol.parse(line) {
+    :query(_) => ask(state, "ann", line)
+    :action(_) => play(edit state, "ann", line)
+    :join(_) | :login(_, _) | :quit => "This is up to the session."
+  }
+}
+
+test "any bytes are parsed or refused" (line: List<u8>) {
+  _ = protocol.parse(line) catch refusal { expect is_well_formed(refusal.message()) }
+}
+
+test "the guide and the help fit a terminal" {
+  expect ask(new_game(), none, each("guide", "help")).lines().all(line => line.size <= 80)
+}
