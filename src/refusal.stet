@@ -4,6 +4,7 @@ import ./island { Square }
 pub type Refusal =
   | unknown_command
   | usage(Text)
+  | busy
   | bad_name
   | name_taken
   | island_full
@@ -36,6 +37,7 @@ pub fn Refusal.message(self) -> Text {
   match self {
     :unknown_command => "That isn't a command. Try: help"
     :usage(form) => "Usage: {form}"
+    :busy => "The server is too busy for that. Try again later."
     :bad_name => "A name has 2 to 16 letters, digits or _, and starts with a letter."
     :name_taken => "That name is taken."
     :island_full => "The island has no room for more observers."

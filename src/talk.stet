@@ -1,5 +1,6 @@
 // Handles one connection. Every reply or piece of news ends with an empty line, and a refusal
 // begins with "! ". A command that changes something is answered only once the change is on disk.
+import cores
 import error
 import net
 import server/listener
@@ -10,7 +11,7 @@ import ./commands
 import ./help
 import ./news
 import ./observers { Name }
-import ./protocol { Request }
+import ./protocol { Query, Request }
 import ./refusal { Refusal }
 import ./state { database }
 
@@ -89,7 +90,7 @@ fn Session.run(edit self, request: Request) -> Text {
   match request {
     :join(name) => @join(name)
     :login(name, key) => @log_in(name, key)
-    :query(query) => commands.answer(database.state(), @observer, query)
+    :query(query) => answer(@observer, query)
     :action(action) => {
       name = commands.signed_in(@observer)
       database.change(rules.no_caller(), (state, _) => commands.perform(edit state, name, action))
@@ -99,6 +100,12 @@ fn Session.run(edit self, request: Request) -> Text {
       "The needles scribble on."
     }
   }
+}
+
+// On a crowded island a survey takes a while, and other players mustn't have to wait for it.
+fn answer(viewer: Name?, query: Query) -> Text {
+  state = database.state()
+  cores.compute(() => commands.answer(state, viewer, query)) else fail Refusal.busy
 }
 
 fn Session.join(edit self, name: Name) -> Text {

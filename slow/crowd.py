@@ -1,0 +1,97 @@
+#!/usr/bin/env python3
+"""Fills the island: 2,000 connected observers publish three readings of each tremor for a season.
+
+Then it times each query at that size, and a bystander's wait while others ask for surveys.
+It needs PROGRAM and PORT, as the scripts in test/ do, and an empty folder to run in.
+"""
+import os
+import random
+import resource
+import sys
+import time
+
+sys.path.insert(0, os.path.join(os.path.dirname(__file__), "..", "test"))
+from client import Client, start_server
+
+OBSERVERS = 2000
+SITES = [f"{column}{row}" for column in "GHIJKLMNOPQRSTU" for row in range(5, 15)]
+
+
+def timed(client, line):
+    began = time.monotonic()
+    reply = client.ask(line)
+    seconds = time.monotonic() - began
+    print(f"{seconds * 1000:7.0f} ms  {len(reply):3} lines  {line[:40]}", flush=True)
+    assert not reply[0].startswith("!"), reply
+    return seconds
+
+
+def ask_all(clients, lines_for):
+    """Has every client send its lines at once, and returns the first line of each last reply."""
+    batches = [lines_for(i) for i in range(len(clients))]
+    for client, lines in zip(clients, batches):
+        client.send(*lines)
+    return [[client.read_reply() for _ in lines][-1][0] for client, lines in zip(clients, batches)]
+
+
+def crowd():
+    # Each address may only join a few times.
+    clients = [Client(f"127.0.1.{1 + i // 20}") for i in range(OBSERVERS)]
+    stations = [random.sample(SITES, 3) for _ in clients]
+    replies = ask_all(clients, lambda i: [f"join observer{i}"])
+    assert all(reply.startswith("Welcome") for reply in replies)
+    assert Client().ask("join one_more") == ["! The island has no room for more observers."]
+    ask_all(clients, lambda i: [f"plant {at}" for at in stations[i]] + ["predict D8 W8 W9 E9"])
+
+    first = clients[0]
+    first.ask("status")
+    for tremor in range(first.latest() + 1, 21):
+        first.wait_for_tremor(tremor)
+        began = time.monotonic()
+        replies = ask_all(clients, lambda i: [
+            f"pick {tremor} {at} 0 {random.randrange(40)} {random.randint(1, 5)}"
+            for at in stations[i]
+        ] + [f"publish {tremor}"])
+        assert all(reply.startswith("Published") for reply in replies), set(replies)
+        print(f"tremor {tremor}: 8,000 changes in {time.monotonic() - began:.1f} s", flush=True)
+
+        if tremor == 18:
+            time_queries(clients)
+
+    first.wait_for_tremor(21)
+    began = time.monotonic()
+    for client in clients:
+        client.wait_for_tremor(21)
+    print(f"everyone heard of the season's end within {time.monotonic() - began:.1f} s")
+    timed(first, "faults")
+
+
+def time_queries(clients):
+    numbers = " ".join(str(5800 + i) for i in range(200))
+    names = " ".join(f"observer{1930 + i}" for i in range(70))
+    for line in [
+        "island", "status", "trace 18", "readings 18", "scores", "predict", "map 18",
+        "map 18 agreed", f"map 18 without {numbers}", "survey", "survey agreed",
+        f"survey without {numbers}", f"survey only {names}",
+    ]:
+        assert timed(clients[0], line) < 5
+
+    for client in clients[1:9]:
+        client.send("survey agreed")
+    time.sleep(0.05)
+    assert timed(clients[0], "status") < 0.5
+    for client in clients[1:9]:
+        assert client.read_reply()[0] == "Survey of season 1"
+
+
+_, most_files = resource.getrlimit(resource.RLIMIT_NOFILE)
+resource.setrlimit(resource.RLIMIT_NOFILE, (most_files, most_files))
+server = start_server("8s")
+try:
+    crowd()
+    with open(f"/proc/{server.pid}/status") as status:
+        print(*(line for line in status if line.startswith("VmHWM")), end="")
+    server.terminate()
+    assert server.wait(10) == 0
+finally:
+    server.kill()
