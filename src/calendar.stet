@@ -38,3 +38,14 @@ pub fn open_tremors(latest: TremorNumber) -> List<TremorNumber> {
 pub fn closed_between(earlier: TremorNumber, later: TremorNumber) -> List<TremorNumber> {
   open_tremors(earlier).filter(tremor => not is_open(tremor, later))
 }
+
+// Readings are paid as their tremor closes, so one that opened again would be paid twice.
+pub proof fn a_closed_tremor_stays_closed(
+  tremor: TremorNumber,
+  now: TremorNumber,
+  later: TremorNumber,
+) {
+  require tremor <= now <= later, not is_open(tremor, now)
+
+  claim not is_open(tremor, later)
+}

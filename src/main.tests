@@ -9,11 +9,17 @@ fn with_server(scenario: fn()) {
   scenarios.run(main, settings: ["--listen", "127.0.0.1:8090"], scenario)
 }
 
+fn with_restless_server(scenario: fn()) {
+  scenarios.run(main, settings: ["--listen", "127.0.0.1:8090", "--pace", "6s"], scenario)
+}
+
 // Sends a line on the named connection, which stays open, and returns what comes back, apart from
-// the welcome.
+// the welcome and any news.
 fn send(connection: Str, line: Str) -> Text {
   reply = write_bytes(connection, "{line}\n", 2s).bytes().utf8_lossy()
-  reply.trim_prefix("{help.welcome}\n\n").trim_end()
+  blocks =
+    reply.split_text("\n\n").filter(block => block != help.welcome and not block.starts_with("* "))
+  blocks.join("\n\n").trim_end()
 }
 
 // Joins on a connection of the same name, and returns the command that signs in again.
@@ -157,5 +163,19 @@ test "whatever fails, readings are published whole or not at all, and confirmed 
     expect was_saved
       or (map.starts_with("Tremor 1, from 0 of 0") and not reply.contains("Published"))
     expect send("later", "trace 1").count("Published") == if was_saved { 2 } else { 0 }
+  })
+}
+
+test "whatever fails as a tremor closes, its readings are paid once" {
+  with_restless_server(() => {
+    _ = ann_picks()
+    _ = send("ann", "pick 1 i5 0 75")  // No source is this far away.
+    expect send("ann", "publish 1 i5").starts_with("Published")
+    for _ in 2..=4 { _ = next_news("ann") }
+    expect send("ann", "scores").ends_with(" 0")
+
+    simulate(() => wait(9s))
+    wait(20s)
+    expect send("visitor", "scores").ends_with("ann                   -3        -3")
   })
 }

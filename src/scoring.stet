@@ -1,7 +1,7 @@
 // What an observer's work is worth.
 must only panic explicitly
 
-import ./geology { Tremor }
+import ./geology { Source, Tremor }
 import ./island { Square, squared_distance }
 import ./waves { Ring }
 
@@ -18,6 +18,15 @@ pub fn reading_points(ring: Ring, tremor: Tremor) -> Int {
     == any source in tremor.sources { waves.is_within_tolerance(ring, source.square) }
 
   if is_sound(ring, tremor) { 6 - ring.tolerance } else { missed_reading }
+}
+
+pub proof fn an_exact_reading_always_earns_points(ring: Ring, tremor: Tremor, source: Source) {
+  require tremor.sources.has(source)
+  require ring.gap == waves.gap_between_waves(source.square, ring.station)
+
+  claim reading_points(ring, tremor) > 0
+
+  waves.careful_reading_keeps_the_source(ring, source.square)
 }
 
 pub table Accuracy | points: Int | symbol: u8 | description: Str {
