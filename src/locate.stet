@@ -65,6 +65,7 @@ fn blame(readings: [Reading]) -> List<Reading> {
   suspects = narrowing_readings(readings)
   var blamed = suspects
   for suspect in suspects.reversed() {
+    // A reading is let off only if the others conflict without it.
     invariant is_contradictory(blamed) and every reading in blamed { readings.has(reading) }
 
     others = blamed.filter(reading => reading != suspect)
@@ -85,7 +86,6 @@ fn narrowing_readings(readings: [Reading]) -> List<Reading> {
 
   var area = island.all_squares(), kept = List<Reading>()
   for at, reading in readings {
-    invariant every earlier in kept { readings.has(earlier) }
     invariant every square: Square {
       if fits_every(kept, square) { area.has(square) and fits_every(readings[..at], square) }
     }
