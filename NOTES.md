@@ -7,6 +7,8 @@
   doesn't use its knowledge that the faults lie under land.
 - **Can a published reading be taken back?** We say no, since that would enlarge the area. A bad
   one can be left out of a map.
+- **`agreed` chooses afresh each time,** so a new reading can change which group is largest, and the
+  area can then move or grow. Rule 2 is about a given choice, and every other choice keeps to it.
 
 ## Rules that must always hold
 1. The public map comes from published readings alone. My private picks and the hidden truth never
@@ -20,4 +22,29 @@
    one reading of a tremor, from where it stood at the time.
 6. Each reading and each predicted square is scored once, and nothing that the server has confirmed
    is lost in a crash.
-7. Nobody sees the faults before the season ends, or my traces, picks and prediction at all.
+7. Nobody is shown the faults before the season ends, or my traces, my prediction or my unpublished
+   picks at all.
+
+## Other rules
+- Distance runs between the centers of squares. A gap that's exactly at a tolerance's limit fits.
+- A conflict names a set of readings in which each is needed. It may not be the smallest such set,
+  or the only one. Among equally large groups, `agreed` takes the one whose square comes first in
+  reading order.
+- A name or number in a choice has to match a reading, or the map is refused. In a survey, a number
+  stands for that reading of each tremor.
+- A survey draws only tremors that are pinned to 12 squares or fewer, and lists the others.
+- Stations are public, stand on land, and stay from one season to the next. Different observers may
+  share a square, and then see the same trace.
+- A tremor's traces and unpublished picks go when it closes. Its readings and its map stay for 40
+  tremors. A season ends as the next one's first tremor comes.
+- A reading is sound if it fits the main source or an overlapping quake. Its judgment is public once
+  the tremor closes, and maps take no notice of it.
+- A prediction covers at most 40 squares, all on land, and a line that would break that is refused
+  whole. A square that touches a fault at a corner is beside it.
+- Scores can go below zero. The highest above zero wins the season, and equal scores share it.
+- Each wait between tremors is within a third of the pace. While the server is down, time stands
+  still.
+- A name has 2 to 16 letters, digits or `_`, and is never freed. A lost key can't be replaced. There's
+  room for 2,000 observers, and an address may try to join 30 times an hour.
+- The connection is closed after a wrong key, a first line that isn't a command, a line of over
+  1,024 bytes, or an hour without input. Empty lines are ignored.
