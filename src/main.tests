@@ -179,3 +179,13 @@ test "whatever fails as a tremor closes, its readings are paid once" {
     expect send("visitor", "scores").ends_with("ann                   -3        -3")
   })
 }
+
+test "the longest line is served, and a longer one closes the connection" {
+  with_server(() => {
+    _ = join("ann")
+    longest = "predict {"d8 w8 ".repeat(169)}d8"
+    expect longest.size == 1_024
+    expect send("ann", longest).contains("on 20 of the 40 squares")
+    expect send("ann", "{longest} ") == "! That line is too long. Goodbye."
+  })
+}
