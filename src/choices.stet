@@ -1,4 +1,5 @@
 // Which of the published readings a map is drawn from.
+import ./island { Square }
 import ./locate { Reading }
 import ./observers { Name }
 import ./refusal { Refusal }
@@ -15,12 +16,34 @@ fn Selector.matches(self, reading: Reading) -> Bool {
 }
 
 fn is_selected(selectors: [Selector], reading: Reading) -> Bool {
+  claim result == is_listed(reading, selectors)
+
   selectors.any(selector => selector.matches(reading))
+}
+
+// A player names a reading by its number, or by who published it.
+pub spec fn is_named(reading: Reading, selector: Selector) -> Bool {
+  (selector is :number(number) and number == reading.number)
+    or (selector is :observer(name) and name == reading.observer)
+}
+
+pub spec fn is_listed(reading: Reading, selectors: [Selector]) -> Bool {
+  any selector in selectors { is_named(reading, selector) }
+}
+
+// Whether `chosen` is what a player means by this choice.
+pub spec fn Choice.means(self, chosen: [Reading], published: [Reading]) -> Bool {
+  match self {
+    :all => chosen == published
+    :agreed => locate.is_largest_agreement(chosen, published)
+    :only(selectors) => chosen == published.filter(reading => is_listed(reading, selectors))
+    :without(selectors) => chosen == published.filter(reading => not is_listed(reading, selectors))
+  }
 }
 
 pub fn Choice.apply(self, published: [Reading]) -> List<Reading> {
   claim every reading in result { published.has(reading) }
-  claim if self is :all { result == published }
+  claim @means(result, published)
 
   match self {
     :all => copy published
@@ -30,8 +53,33 @@ pub fn Choice.apply(self, published: [Reading]) -> List<Reading> {
   }
 }
 
+// Asking for the same map again, once more has been published, never shows a new square. Only
+// `agreed` is let off, since it chooses afresh.
+pub proof fn publishing_never_enlarges_a_map(
+  choice: Choice,
+  earlier: [Reading],
+  later: [Reading],
+  at: Square,
+) {
+  require choice is not :agreed
+  require every reading in earlier { later.has(reading) }
+
+  claim if locate.locate(choice.apply(later)).includes(at) {
+    locate.locate(choice.apply(earlier)).includes(at)
+  }
+}
+
+pub spec fn Choice.has_a_stray_selector(self, published: [Reading]) -> Bool {
+  :only(selectors) | :without(selectors) = self else return false
+  any selector in selectors {
+    every reading in published { not is_named(reading, selector) }
+  }
+}
+
 // A mistyped name or number mustn't quietly give a different map.
 pub fn Choice.check_selectors(self, published: [Reading]) {
+  claim fails == @has_a_stray_selector(published)
+
   :only(selectors) | :without(selectors) = self else return
   missing =
     selectors.first_where(selector => not published.any(each => selector.matches(each))) else return

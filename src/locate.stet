@@ -35,7 +35,7 @@ fn have_conflict(readings: [Reading]) -> Bool {
 // A conflict holds a few of the readings that can't all be right.
 pub type Location = area(List<Square>) | conflict(List<Reading>)
 
-spec fn Location.includes(self, square: Square) -> Bool {
+pub spec fn Location.includes(self, square: Square) -> Bool {
   self is :area(squares) and squares.has(square)
 }
 
@@ -98,11 +98,32 @@ fn narrowing_readings(readings: [Reading]) -> List<Reading> {
   kept
 }
 
+pub spec fn readings_that_fit(readings: [Reading], square: Square) -> [Reading] {
+  readings.filter(reading => is_within_tolerance(reading.ring, square))
+}
+
+// The group is all the readings that fit some square, and no other square fits more.
+pub spec fn is_largest_agreement(group: [Reading], readings: [Reading]) -> Bool {
+  (any square: Square { group == readings_that_fit(readings, square) })
+    and every square: Square { readings_that_fit(readings, square).size <= group.size }
+}
+
 // The largest group of readings that share a square. Among equals, the first square decides.
 pub fn largest_agreement(readings: [Reading]) -> List<Reading> {
   claim every reading in result { readings.has(reading) }
+  claim is_largest_agreement(result, readings)
+  claim not is_contradictory(result)
 
   best = island.all_squares().max_by(square => readings.count(reading => reading.ring.fits(square)))
     else panic("the grid has squares")
+  prove every square: Square {
+    readings_that_fit(readings, square).size == readings.count(reading => reading.ring.fits(square))
+  }
+
+  prove every square in island.all_squares() {
+    readings.count(reading => reading.ring.fits(square))
+      <= readings.count(reading => reading.ring.fits(best))
+  }
+
   readings.filter(reading => reading.ring.fits(best))
 }
