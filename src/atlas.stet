@@ -9,7 +9,25 @@ import ./locate { Reading }
 // An area of up to this many squares counts as pinned down.
 const max_pinned_area = 12
 
+// The text has a chart, with a # on each square that fits every reading and on no other.
+spec fn charts_the_area(lines: [[u8]], readings: [Reading]) -> Bool {
+  every square: Square {
+    (chart.seen_at(lines, square) == some('#')) == locate.fits_every(readings, square)
+  }
+}
+
+// Under its heading, a map reports a conflict if no square fits, and otherwise charts those that
+// do.
+pub spec fn is_a_map_of(text: [u8], chosen: [Reading]) -> Bool {
+  text.cut('\n').1 is some(body)
+    and body.starts_with("CONFLICT") == locate.is_contradictory(chosen)
+    and (locate.is_contradictory(chosen) or charts_the_area(body.parts('\n'), chosen))
+}
+
 pub fn show_map(board: Board, tremor: TremorNumber, choice: Choice) -> Text {
+  claim fails == choice.has_a_stray_selector(board.readings_of(tremor))
+  claim if succeeds { is_a_map_of(result, choice.apply(board.readings_of(tremor))) }
+
   published = board.readings_of(tremor)
   choice.check_selectors(published)
   chosen = choice.apply(published)
@@ -22,18 +40,29 @@ pub fn show_map(board: Board, tremor: TremorNumber, choice: Choice) -> Text {
 }
 
 fn draw_area(squares: [Square], chosen: [Reading]) -> Text {
+  claim every square: Square {
+    (chart.seen_at(result.parts('\n'), square) == some('#')) == squares.has(square)
+  }
+
+  claim not result.starts_with("CONFLICT")
+
   var drawing = Chart()
   drawing.mark(chosen.map(reading => reading.ring.station), 'o')
   drawing.mark(squares, '#')
+  prove every square: Square { (drawing.symbol_of(square) == '#') == squares.has(square) }
   names = if squares.size <= max_pinned_area { ": {chart.list_squares(squares)}" } else { "." }
-  """
-    {drawing.draw()}
+  grid = drawing.draw()
+  caption = """
     # fits every chosen reading   o a reading's station
     {squares.size.with_noun("square fits", "squares fit")}{names}
     """
+  proof parts_join(grid, '\n', caption)
+  "{grid}\n{caption}"
 }
 
 fn report_conflict(tremor: TremorNumber, blamed: [Reading]) -> Text {
+  claim result.starts_with("CONFLICT")
+
   """
     CONFLICT: no square fits all of these readings.
     {blamed.map(reading => reading.describe()).join("\n")}

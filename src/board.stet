@@ -33,7 +33,15 @@ pub fn Board.post(edit self, tremor: TremorNumber, observer: Name, ring: Ring) -
 }
 
 pub fn Board.readings_of(self, tremor: TremorNumber) -> List<Reading> {
-  @readings.all().under(tremor).values()
+  claim every reading: Reading {
+    result.has(reading) == any number: Int { @readings.row((tremor, number)) == some(reading) }
+  }
+
+  claim result.size == @readings.count_in(:under(tremor))
+
+  rows = @readings.all().under(tremor).to_list()
+  prove every ((_, number), reading) in rows { @readings.row((tremor, number)) == some(reading) }
+  rows.map(((_, reading)) => reading)
 }
 
 pub fn Board.readings_by(self, tremor: TremorNumber, observer: Name) -> List<Reading> {

@@ -14,6 +14,19 @@ import ./stations
 
 // The viewer is none for a visitor who hasn't signed in.
 pub fn answer(state: State, viewer: Name?, query: Query) -> Text {
+  // Whoever asks, a map shows the readings that they chose from those on the board.
+  claim if succeeds and query is :map(named, choice) {
+    atlas.is_a_map_of(result, choice.apply(state.board.readings_of(named else state.latest)))
+  }
+
+  claim if query is :map(named, choice) {
+    tremor = named else state.latest
+    succeeds
+      == (state.latest > 0
+        and state.tremors.row(tremor) is not none
+        and not choice.has_a_stray_selector(state.board.readings_of(tremor)))
+  }
+
   match query {
     :help => help.commands()
     :guide => help.guide

@@ -71,13 +71,16 @@ fn part_way(from: Column, to: Column, step: Column, steps: Column) -> Int {
   (2 * (from * (steps - step) + to * step) + steps) / (2 * steps)
 }
 
+// What a square is drawn as.
+pub type Symbol = u8 where ' ' <= it <= '~'
+
 // `noise` is how far a needle standing there swings when nothing is happening.
-pub table Ground | symbol: u8 | noise: F64 | description: Str {
-  sea            | ' '        | 0.0        | "sea"
-  bedrock        | '^'        | 1.0        | "quiet bedrock"
-  fields         | '.'        | 1.6        | "fields"
-  shore          | ','        | 2.6        | "noisy shore"
-  quarry         | 'Q'        | 3.4        | "a quarry"
+pub table Ground | symbol: Symbol | noise: F64 | description: Str {
+  sea            | ' '            | 0.0        | "sea"
+  bedrock        | '^'            | 1.0        | "quiet bedrock"
+  fields         | '.'            | 1.6        | "fields"
+  shore          | ','            | 2.6        | "noisy shore"
+  quarry         | 'Q'            | 3.4        | "a quarry"
 }
 
 const terrain: [Str; height] = [

@@ -10,11 +10,11 @@ pub data Reading { number: Int, observer: Name, ring: Ring }
 
 pub fn Reading.describe(self) -> Text { "{"{@number}".pad_start(4)}  {@observer}: {@ring}" }
 
-spec fn fits_every(readings: [Reading], square: Square) -> Bool {
+pub spec fn fits_every(readings: [Reading], square: Square) -> Bool {
   every reading in readings { is_within_tolerance(reading.ring, square) }
 }
 
-spec fn is_contradictory(readings: [Reading]) -> Bool {
+pub spec fn is_contradictory(readings: [Reading]) -> Bool {
   every square: Square { not fits_every(readings, square) }
 }
 

@@ -2,7 +2,7 @@
 must only panic explicitly
 
 import ./geology { Source, Tremor }
-import ./island { Square, squared_distance }
+import ./island { Square, Symbol, squared_distance }
 import ./waves { Ring }
 
 const missed_reading = -3
@@ -29,10 +29,10 @@ pub proof fn an_exact_reading_always_earns_points(ring: Ring, tremor: Tremor, so
   waves.careful_reading_keeps_the_source(ring, source.square)
 }
 
-pub table Accuracy | points: Int | symbol: u8 | description: Str {
-  on_fault         | 10          | '*'        | "on a fault"
-  beside_fault     | 3           | '+'        | "beside one"
-  wide             | -4          | 'x'        | "elsewhere"
+pub table Accuracy | points: Int | symbol: Symbol | description: Str {
+  on_fault         | 10          | '*'            | "on a fault"
+  beside_fault     | 3           | '+'            | "beside one"
+  wide             | -4          | 'x'            | "elsewhere"
 }
 
 // Squares that touch at a corner are beside each other too.
