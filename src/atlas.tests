@@ -1,3 +1,4 @@
+import random { Rng }
 import ./games { ask, new_game, play, shake }
 import ./state { State }
 
@@ -75,4 +76,155 @@ test "a season's survey starts empty" {
   shake(edit state, 20)
   expect ask(state, none, "survey").ends_with("fewer: none\nToo vague to draw: 21")
   expect verdict(state, "map 1") == "1 square fits: K8"
+}
+
+test "the survey marks a square that ten or more tremors fit with a plus" {
+  var state = new_game()
+  for tremor in 1..=10 {
+    if tremor == 10 { expect symbol_at(ask(state, none, "survey"), "K8") == '9' }
+    shake(edit state)
+    for pick in ["I5 0 7", "N11 0 8"] { _ = play(edit state, "ann", "pick {tremor} {pick} 1") }
+    _ = play(edit state, "ann", "publish {tremor}")
+  }
+
+  expect symbol_at(ask(state, none, "survey"), "K8") == '+'
+}
+
+// What follows is a plain model of the maps, with a ruler for the distances. It shares no code with
+// the server, and knows a square only by its name.
+data Published { number: Int, by: Text, station: Text, gap: Int, tolerance: Int }
+
+const grid = List.filled_by(26 * 20, i => "{Char(u8(65 + i % 26))}{i / 26 + 1}")
+
+fn row_of(square: Str) -> Int { square[1..].to_int() else panic("no such square") }
+
+fn distance(a: Str, b: Str) -> F64 {
+  across = Int(a[0]) - Int(b[0])
+  down = row_of(a) - row_of(b)
+  F64(across * across + down * down).sqrt()
+}
+
+fn Published.fits(self, square: Str) -> Bool {
+  (2.0 * distance(@station, square) - F64(@gap)).abs() <= F64(@tolerance)
+}
+
+fn area_of(readings: [Published]) -> List<Text> {
+  grid.filter(square => readings.all(reading => reading.fits(square)))
+}
+
+fn chosen_by(choice: Str, readings: [Published]) -> List<Published> {
+  words = choice.words().list()
+  match words.first() else "" {
+    "only" => readings.filter(it => words.has(it.by) or words.has("{it.number}"))
+    "without" => readings.filter(it => not words.has(it.by) and not words.has("{it.number}"))
+    "agreed" => {
+      var best = List<Published>()
+      for square in grid {
+        group = readings.filter(reading => reading.fits(square))
+        if group.size > best.size { best = group }
+      }
+
+      best
+    }
+    else => copy readings
+  }
+}
+
+// Finds the square as a player would, under its letter and beside its number.
+fn symbol_at(reply: Str, square: Str) -> u8 {
+  lines = reply.lines()
+  column = lines[1].find(square[0]) else panic("no such column")
+  row = lines.first_where(line => line.starts_with("{square[1..].pad_start(2)} "))
+    else panic("no such row")
+  row[column]
+}
+
+// Most stations give a reading, and most readings are near the mark, so areas and conflicts are
+// both common.
+fn publish_some(edit state: State, edit rng: Rng) -> List<Published> {
+  var readings = List<Published>()
+  source = grid[rng.below(grid.size)]
+  stations = [("ann", "I5"), ("ann", "N11"), ("ann", "F16"), ("bob", "S4"), ("bob", "N11")]
+  for (by, station) in rng.sample(stations, rng.between(0, 5)) {
+    true_gap = (2.0 * distance(source, station)).round().to_int_clamped(0, 75)
+    gap = if rng.chance(0.2) { rng.between(0, 75) } else { max(true_gap + rng.between(-1, 1), 0) }
+    tolerance = rng.between(1, 5)
+    _ = play(edit state, by, "pick {state.latest} {station} 0 {gap} {tolerance}")
+    _ = play(edit state, by, "publish {state.latest}")
+    readings.push(Published { number: readings.size + 1, by, station, gap, tolerance })
+  }
+
+  readings
+}
+
+// One choice of each kind, whose names and numbers all match some of these readings.
+fn some_choices(readings: [Published], edit rng: Rng) -> List<Text> {
+  if readings.is_empty() { return ["", "agreed"] }
+  words = readings.flat_map(reading => [reading.by, "{reading.number}"])
+  listed = rng.sample(words, rng.between(1, 2)).join(" ")
+  ["", "agreed", "only {listed}", "without {listed}"]
+}
+
+test "a map agrees with a ruler, and a conflict blames readings that contradict" (seed: u64) {
+  var rng = random.new(seed), state = new_game()
+  shake(edit state)
+  readings = publish_some(edit state, edit rng)
+  shake(edit state)
+  _ = publish_some(edit state, edit rng)  // Another tremor's readings mustn't get in.
+
+  for choice in some_choices(readings, edit rng) {
+    chosen = chosen_by(choice, readings)
+    area = area_of(chosen)
+    map = ask(state, none, "map 1 {choice}")
+    expect map.starts_with("Tremor 1, from {chosen.size} of {readings.size} reading")
+    if area.is_empty() {
+      lines = map.lines()
+      expect lines[1] == "CONFLICT: no square fits all of these readings."
+      blamed = lines[2..lines.size - 2].map(line => reading_in(line, chosen))
+      expect area_of(blamed).is_empty()
+    } else {
+      expect grid.filter(square => symbol_at(map, square) == '#') == area
+      caption = map.lines()[24]
+      expect caption.starts_with("{area.size} square")
+      expect caption.cut(':').1 == if area.size <= 12 { " {area.join(" ")}" } else { none }
+    }
+  }
+}
+
+// The chosen reading that this line of a conflict describes.
+fn reading_in(line: Str, chosen: [Published]) -> Published {
+  chosen.first_where(it => {
+    line.trim().starts_with("{it.number}  {it.by}: gap {it.gap} +/- {it.tolerance} s")
+      and line.ends_with(" from {it.station}")
+  }) else panic("a conflict blames a reading that wasn't chosen")
+}
+
+test "a survey agrees with a ruler" (seed: u64) {
+  var rng = random.new(seed), state = new_game(), season = List<List<Published>>()
+  for _ in 0..4 {
+    shake(edit state)
+    season.push(publish_some(edit state, edit rng))
+  }
+
+  for choice in some_choices(season.flat_map(readings => copy readings), edit rng) {
+    areas = season.map(readings => area_of(chosen_by(choice, readings)))
+    survey = ask(state, none, "survey {choice}")
+    for square in grid {
+      count = areas.count(area => area.size <= 12 and area.has(square))
+      expect (symbol_at(survey, square).to_digit(10) else 0) == count
+    }
+
+    expect tremors_after("Pinned", survey) == tremors_where(areas, size => 1 <= size <= 12)
+    expect tremors_after("Too vague", survey) == tremors_where(areas, size => size > 12)
+    expect tremors_after("CONFLICT", survey) == tremors_where(areas, size => size == 0)
+  }
+}
+
+fn tremors_after(label: Str, survey: Str) -> List<Int> {
+  line = survey.lines().first_where(it => it.starts_with(label)) else return []
+  (line.cut(':').1 else "").cut('.').0.words().filter_map(word => word.to_int())
+}
+
+fn tremors_where(areas: [List<Text>], has_size: fn(Int) -> Bool) -> List<Int> {
+  List.filled_by(areas.size, i => i + 1).filter(tremor => has_size(areas[tremor - 1].size))
 }
