@@ -35,6 +35,7 @@
 - A survey draws only tremors that are pinned to 12 squares or fewer, and lists the others.
 - Stations are public, stand on land, and stay from one season to the next. Different observers may
   share a square, and then see the same trace.
+- One square from a blast, the slow wave makes no jump of its own, since the fast one is still large.
 - A tremor's traces and unpublished picks go when it closes. Its readings and its map stay for 40
   tremors. A season ends as the next one's first tremor comes.
 - A reading is sound if it fits the main source or an overlapping quake. Its judgment is public once

@@ -1,4 +1,6 @@
-import ./games { ask, new_game, play, shake }
+import ./games { ask, new_game, play, shake, square_named }
+import ./geology { Tremor }
+import ./needles
 
 test "a tremor is recorded by the stations that stood at the time" {
   var state = new_game()
@@ -79,4 +81,36 @@ test "the status shows what's left to do" {
   overview = "Season 1 has 19 tremors to come.\nTremor 1 is open, with 1 reading."
   expect ask(state, none, "status") == overview
   expect ask(state, "ann", "status") == "{overview} Yours: I5 done, N11 to publish, F16 to pick"
+}
+
+// The seconds in which the trace that Ann is shown jumps.
+fn jumps_seen(state: State, tremor: TremorNumber, station: Str) -> List<Int> {
+  needles.jumps(noise_seed => {
+    var noisy = copy state
+    noisy.tremors.put(tremor, Tremor { ..state.tremor(tremor), noise_seed })
+    reply = ask(noisy, "ann", "trace {tremor}") catch _ { panic("the tremor is open") }
+    (reply.cut_text("Tremor {tremor} at {station},").1?.cut('\n').1) else panic("no such trace")
+  })
+}
+
+test "marking the jumps in my traces keeps the source on the map, and earns full points" {
+  var state = new_game(), readings = 0
+  shake(edit state)
+  for tremor in 1..=16 {
+    shake(edit state)  // A newer tremor is open too, and mustn't be drawn in its place.
+    [source] = state.tremor(tremor).sources else continue
+    for station in ["I5", "N11", "F16"] {
+      (fast, slow) = needles.true_arrivals(source, square_named(station))
+      expect jumps_seen(state, tremor, station) == if fast == slow { [fast] } else { [fast, slow] }
+      _ = play(edit state, "ann", "pick {tremor} {station} {fast} {slow} 1")
+      readings += 1
+    }
+
+    _ = play(edit state, "ann", "publish {tremor}")
+    caption = ask(state, none, "map {tremor}").lines()[24]
+    expect caption.words().has("{source.square}")
+  }
+
+  shake(edit state, 4)
+  expect readings >= 24 and state.observer("ann").total_points == 5 * readings
 }

@@ -1,7 +1,7 @@
 // Helpers that play on a plain State, with no server.
 import random
 import ./commands
-import ./island
+import ./island { Square }
 import ./observers { Name }
 import ./protocol
 import ./seasons
@@ -39,10 +39,11 @@ pub fn ask(state: State, viewer: Name?, line: Str) -> Text {
   commands.answer(state, viewer, query)
 }
 
+pub fn square_named(name: Str) -> Square { Square.parse(name) else panic("no such square") }
+
 // The gap that the latest tremor's main source made at a station.
 pub fn true_gap(state: State, station: Str) -> Int {
-  square = island.Square.parse(station) else panic("no such square")
-  waves.gap_between_waves(state.tremor(state.latest).sources[0].square, square)
+  waves.gap_between_waves(state.tremor(state.latest).sources[0].square, square_named(station))
 }
 
 pub fn publish_gap(edit state: State, name: Name, station: Str, gap: Int, tolerance: Int) {

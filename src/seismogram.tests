@@ -1,3 +1,5 @@
+import ./needles { jumps, true_arrivals }
+
 const station = Square { column: 8, row: 4 }  // This is on bedrock.
 
 // It's 10 squares from the station.
@@ -10,8 +12,8 @@ test "the needle jumps in the very second that each wave arrives" {
   quake = tremor(:quake, 1)
   expect arrivals(quake.sources[0], station) == Arrivals { fast: 11, slow: 31 }
   energies = List.filled_by(trace_seconds, second => energy(quake.sources[0], station, second))
-  jumps = List.filled_by(trace_seconds - 1, i => i + 1).filter(i => energies[i] > energies[i - 1])
-  expect jumps == [11, 31]
+  rises = List.filled_by(trace_seconds - 1, i => i + 1).filter(i => energies[i] > energies[i - 1])
+  expect rises == [11, 31]
 }
 
 test "on bedrock, a quake's slow wave is the larger, and a blast's fast wave is" (seed: u64) {
@@ -35,5 +37,48 @@ test "the main waves reach all the land before the paper runs out" {
   for square in land {
     source = Source { cause: :quake, square, start: geology.latest_start, strength: 1.0 }
     expect land.all(site => arrivals(source, site) is not none)
+  }
+}
+
+fn drawn_jumps(sources: [Source], site: Square) -> List<Int> {
+  jumps(noise_seed => draw(Tremor { sources, noise_seed }, site, none))
+}
+
+// A source's square and a station's, for each distance that there is on land.
+fn pairs_at_every_distance() -> List<(Square, Square)> {
+  land = island.land()
+  var pairs = Map<Int, (Square, Square)>()
+  for from in land {
+    for to in land { pairs[squared_distance(from, to)] = (from, to) }
+  }
+
+  pairs.values()
+}
+
+test "at every distance, the drawn trace jumps as each wave arrives, and at no other time" {
+  set_time_limit(120s)
+  cause = each(Cause.all)
+  for i, (square, site) in pairs_at_every_distance() {
+    source = Source { cause, square, start: 4 + i % 8, strength: [0.85, 1.0, 1.25][i % 3] }
+    (fast, slow) = true_arrivals(source, site)
+
+    // Next to a blast, the fast wave is still so large that the slow one makes no jump.
+    is_one_jump = fast == slow or (cause is :blast and slow == fast + 2)
+    expected: List<Int> = if is_one_jump { [fast] } else { [fast, slow] }
+    expect drawn_jumps([source], site) == expected
+  }
+}
+
+test "an overlapping quake adds two jumps of its own" {
+  first = tremor(:quake, 1).sources[0]
+  second = Source { cause: :quake, square: Square { column: 21, row: 4 }, start: 16, strength: 0.7 }
+  expect drawn_jumps([first, second], station) == [11, 22, 31, 48]
+}
+
+test "the arrivals that count as correct agree with a ruler, between any two squares of land" {
+  land = island.land()
+  for square in land {
+    source = Source { cause: :quake, square, start: 4, strength: 1.0 }
+    expect land.all(site => arrival_times(source, site) == true_arrivals(source, site))
   }
 }

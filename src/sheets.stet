@@ -1,4 +1,5 @@
 // An observer's private record of one tremor, with a trace for each station that stood at the time.
+import ./geology { Source }
 import ./island { Square }
 import ./refusal { Refusal }
 import ./seismogram { Arrivals }
@@ -8,6 +9,17 @@ pub data Pick { arrivals: Arrivals, tolerance: Tolerance }
 
 pub fn Pick.ring(self, station: Square) -> Ring {
   Ring { station, gap: @arrivals.gap(), tolerance: @tolerance }
+}
+
+// Both marks may even be off, if together they're off by less than the tolerance.
+pub proof fn a_correct_pick_keeps_the_source(pick: Pick, source: Source, station: Square) {
+  require seismogram.arrivals(source, station) is some(truth)
+    and (pick.arrivals.fast - truth.fast).abs() + (pick.arrivals.slow - truth.slow).abs()
+      < pick.tolerance
+
+  claim waves.is_within_tolerance(pick.ring(station), source.square)
+
+  waves.careful_reading_keeps_the_source(pick.ring(station), source.square)
 }
 
 pub type Stage = blank | picked(Pick) | published(Pick)

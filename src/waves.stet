@@ -19,6 +19,10 @@ pub fn fast_travel_time(source: Square, station: Square) -> Int {
 
 // The slow wave falls behind by two seconds for each square. This is the nearest whole second.
 pub fn gap_between_waves(source: Square, station: Square) -> Second {
+  // Twice the distance is within half a second of the result. Each side is doubled and squared.
+  claim result == 0 or (2 * result - 1) * (2 * result - 1) <= 16 * squared_distance(source, station)
+  claim 16 * squared_distance(source, station) < (2 * result + 1) * (2 * result + 1)
+
   half_seconds = (16 * squared_distance(source, station)).isqrt()
   (half_seconds + 1) / 2
 }
