@@ -70,11 +70,15 @@ pub fn Observer.award(edit self, points: Int) {
   @total_points += points
 }
 
+pub spec fn Observer.prediction_worth(self, faults: [Square]) -> Int {
+  @prediction.keys().sum(square => scoring.square_worth(square, faults))
+}
+
 pub fn Observer.end_season(edit self, faults: [Square]) {
   // A prediction is used up as it's paid, so it can't be paid again.
-  claim @total_points
-    == old @total_points + scoring.prediction_points((old @prediction).keys(), faults)
-  claim @prediction.is_empty()
+  claim @total_points == old @total_points + (old self).prediction_worth(faults)
+  claim @last_season.points == old @season_points + (old self).prediction_worth(faults)
+  claim @prediction.is_empty() and @season_points == 0
 
   prediction = @prediction.keys()
   @award(scoring.prediction_points(prediction, faults))

@@ -1,15 +1,61 @@
 // Moves the island's time on.
 import random { Rng }
-import ./calendar
-import ./geology
+import ./calendar { TremorNumber }
+import ./geology { Tremor }
+import ./locate { Reading }
+import ./observers { Name }
 import ./scoring
 import ./sheets { Sheet }
 import ./state { State }
 
+pub spec fn points_of(state: State, name: Name) -> Int {
+  state.observers.row(name)?.total_points else 0
+}
+
+// What an observer's readings of one tremor are worth together.
+spec fn earned(state: State, tremor: TremorNumber, name: Name) -> Int {
+  truth = state.tremors.row(tremor) else return 0
+  state.board.readings_of(tremor).sum(reading => share(reading, truth, name))
+}
+
+spec fn share(reading: Reading, truth: Tremor, name: Name) -> Int {
+  if reading.observer == name { scoring.reading_worth(reading.ring, truth) } else { 0 }
+}
+
+spec fn predicted(state: State, name: Name) -> Int {
+  observer = state.observers.row(name) else return 0
+  observer.prediction_worth(state.faults)
+}
+
+// What the next tremor brings an observer: their readings of the tremors that it closes, and after
+// every twentieth, their prediction.
+spec fn due(state: State, name: Name) -> Int {
+  closing = calendar.closed_by_next(state.latest)
+  closing.sum(tremor => earned(state, tremor, name))
+    + if state.latest > 0 and state.latest % 20 == 0 { predicted(state, name) } else { 0 }
+}
+
 // Makes the next tremor, along with all that it brings.
 pub fn tremble(edit state: State, edit rng: Rng) {
+  claim state.latest == old state.latest + 1
+  claim every name: Name {
+    points_of(state, name) == points_of(old state, name) + due(old state, name)
+  }
+
   next = state.latest + 1
-  for tremor in calendar.closed_between(state.latest, next) { close(edit state, tremor) }
+  closing = calendar.closed_between(state.latest, next)
+  prove closing == calendar.closed_by_next(state.latest)
+  for done, tremor in closing {
+    invariant keeps_what_is_owed(state, old state)
+    invariant every name: Name {
+      points_of(state, name)
+        == points_of(old state, name)
+          + closing[..done].sum(closed => earned(old state, closed, name))
+    }
+
+    close(edit state, tremor)
+  }
+
   if calendar.tremors_left_in_season(state.latest) == 0 { end_season(edit state) }
   if next == calendar.first_of_season(next) { state.faults = geology.new_faults(edit rng) }
 
@@ -24,9 +70,28 @@ pub fn tremble(edit state: State, edit rng: Rng) {
   if next > calendar.kept_tremors { forget(edit state, next - calendar.kept_tremors) }
 }
 
-fn close(edit state: State, tremor: calendar.TremorNumber) {
+spec fn keeps_what_is_owed(state: State, before: State) -> Bool {
+  identical(state, State { ..before, observers: state.observers, sheets: state.sheets })
+    and every name: Name {
+      identical(state.observers.row(name)?.prediction, before.observers.row(name)?.prediction)
+    }
+}
+
+fn close(edit state: State, tremor: TremorNumber) {
+  claim keeps_what_is_owed(state, old state)
+  claim every name: Name {
+    points_of(state, name) == points_of(old state, name) + earned(old state, tremor, name)
+  }
+
   truth = state.tremor(tremor)
-  for reading in state.board.readings_of(tremor) {
+  readings = state.board.readings_of(tremor)
+  for done, reading in readings {
+    invariant keeps_what_is_owed(state, old state)
+    invariant every name: Name {
+      points_of(state, name)
+        == points_of(old state, name) + readings[..done].sum(paid => share(paid, truth, name))
+    }
+
     points = scoring.reading_points(reading.ring, truth)
     state.edit_observer(reading.observer, observer => observer.award(points))
   }
@@ -35,15 +100,28 @@ fn close(edit state: State, tremor: calendar.TremorNumber) {
 }
 
 fn end_season(edit state: State) {
+  claim every name: Name {
+    points_of(state, name) == points_of(old state, name) + predicted(old state, name)
+  }
+
   faults = state.faults
-  for name in state.observers.all().keys() {
+  names = state.observers.all().keys()
+  for done, name in names {
+    invariant every each: Name {
+      if names[..done].has(each) {
+        points_of(state, each) == points_of(old state, each) + predicted(old state, each)
+      } else {
+        identical(state.observers.row(each), (old state).observers.row(each))
+      }
+    }
+
     state.edit_observer(name, observer => observer.end_season(faults))
   }
 
   state.revealed_faults = faults
 }
 
-fn forget(edit state: State, tremor: calendar.TremorNumber) {
+fn forget(edit state: State, tremor: TremorNumber) {
   state.tremors.remove(tremor)
   state.board.forget(tremor)
 }
