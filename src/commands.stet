@@ -1,6 +1,7 @@
 // Sends each query and action to the module that carries it out. Nothing here waits, so a whole
 // game can be played on a plain State.
 import ./atlas
+import ./calendar { TremorNumber }
 import ./desk
 import ./help
 import ./observers { Name }
@@ -50,6 +51,15 @@ pub fn answer(state: State, viewer: Name?, query: Query) -> Text {
 
 // If this fails, the caller has to discard the state, as a change to the store does.
 pub fn perform(edit state: State, name: Name, action: Action) -> Text {
+  // Nobody publishes for anyone else, or touches their account or their picks.
+  claim desk.adds_only_own_picks(state, old state, name)
+  claim state.observers.differs_only_at((old state).observers, name)
+  claim every key: (TremorNumber, Name) {
+    if key.1 != name {
+      identical(state.sheets.row(key), (old state).sheets.row(key))
+    }
+  }
+
   match action {
     :plant(square) => stations.plant(edit state, name, square)
     :lift(square) => stations.lift(edit state, name, square)

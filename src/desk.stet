@@ -1,4 +1,5 @@
 // An observer's work on their own traces: looking, picking arrivals and publishing.
+import ./board
 import ./calendar { TremorNumber }
 import ./island { Square }
 import ./observers { Name }
@@ -39,12 +40,32 @@ pub fn pick(edit state: State, name: Name, tremor: TremorNumber, at: Square, pic
   "{draw_trace(state, tremor, trace)}\nPick again to change it, or make it final: publish {tremor}"
 }
 
+// Each reading on the board was there before, or else is a pick that this observer had made.
+pub spec fn adds_only_own_picks(state: State, before: State, name: Name) -> Bool {
+  every key: board.Key {
+    now = state.board.readings.row(key)
+    now == before.board.readings.row(key)
+      or (before.board.readings.row(key) is none
+        and now is some(reading)
+        and reading.observer == name
+        and before.may_publish(key.0, reading))
+  }
+}
+
 // With no station named, this publishes all of the tremor's picks.
 pub fn publish(edit state: State, name: Name, tremor: TremorNumber, only: Square?) -> Text {
+  claim adds_only_own_picks(state, old state, name)
+
   var sheet = open_sheet(state, name, tremor), lines = List<Text>()
   stations: List<Square> = if only is some(station) { [station] } else { sheet.picked_stations() }
   if stations.is_empty() { fail Refusal.nothing_picked }
+  spec picked = sheet
   for station in stations {
+    invariant adds_only_own_picks(state, old state, name)
+    invariant every trace in sheet.traces {
+      if trace.stage is :picked(_) { picked.traces.has(trace) }
+    }
+
     reading = state.board.post(tremor, name, sheet.publish(station))
     lines.push("Published reading {reading.number} of tremor {tremor}: {reading.ring}.")
   }

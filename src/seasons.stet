@@ -8,6 +8,12 @@ import ./scoring
 import ./sheets { Sheet }
 import ./state { State }
 
+spec fn keeps_keys(state: State, before: State) -> Bool {
+  every name: Name {
+    state.observers.row(name)?.key_hash == before.observers.row(name)?.key_hash
+  }
+}
+
 pub spec fn points_of(state: State, name: Name) -> Int {
   state.observers.row(name)?.total_points else 0
 }
@@ -38,6 +44,7 @@ spec fn due(state: State, name: Name) -> Int {
 // Makes the next tremor, along with all that it brings.
 pub fn tremble(edit state: State, edit rng: Rng) {
   claim state.latest == old state.latest + 1
+  claim keeps_keys(state, old state)
   claim every name: Name {
     points_of(state, name) == points_of(old state, name) + due(old state, name)
   }
@@ -72,6 +79,7 @@ pub fn tremble(edit state: State, edit rng: Rng) {
 
 spec fn keeps_what_is_owed(state: State, before: State) -> Bool {
   identical(state, State { ..before, observers: state.observers, sheets: state.sheets })
+    and keeps_keys(state, before)
     and every name: Name {
       identical(state.observers.row(name)?.prediction, before.observers.row(name)?.prediction)
     }
@@ -100,6 +108,7 @@ fn close(edit state: State, tremor: TremorNumber) {
 }
 
 fn end_season(edit state: State) {
+  claim keeps_keys(state, old state)
   claim every name: Name {
     points_of(state, name) == points_of(old state, name) + predicted(old state, name)
   }
@@ -107,6 +116,7 @@ fn end_season(edit state: State) {
   faults = state.faults
   names = state.observers.all().keys()
   for done, name in names {
+    invariant keeps_keys(state, old state)
     invariant every each: Name {
       if names[..done].has(each) {
         points_of(state, each) == points_of(old state, each) + predicted(old state, each)

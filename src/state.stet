@@ -36,32 +36,40 @@ pub State is saved_state.Stored {
       before.observers,
       (_, was, now) => was is none or was?.key_hash == now?.key_hash,
     )
-    tx.guard_rule("a name never passes to someone else", names_are_kept)
+    kept_names_are_kept = tx.keeps_rule("a name never passes to someone else", names_are_kept)
+    proved require kept_names_are_kept
 
-    tx.guard_rule("time moves on by one tremor at most", after.latest - before.latest is 0 | 1)
+    time_is_steady = after.latest - before.latest is 0 | 1
+    kept_time_is_steady = tx.keeps_rule("time moves on by one tremor at most", time_is_steady)
+    proved require kept_time_is_steady
 
     points_wait = after.latest != before.latest
       or after.observers.all_changes(
         before.observers,
         (_, was, now) => (was?.total_points else 0) == (now?.total_points else 0),
       )
-    tx.guard_rule("points are paid only as time moves on", points_wait)
+    kept_points_wait = tx.keeps_rule("points are paid only as time moves on", points_wait)
+    proved require kept_points_wait
 
     readings_are_final = after.board.readings.all_changes(
       before.board.readings,
       ((tremor, _), was, now) => was is none or (now is none and not after.tremors.has(tremor)),
     )
-    tx.guard_rule("a reading stays as it is until its tremor is forgotten", readings_are_final)
+    kept_readings_are_final =
+      tx.keeps_rule("a reading stays as it is until its tremor is forgotten", readings_are_final)
+    proved require kept_readings_are_final
 
     readings_were_picked = after.board.readings.all_changes(
       before.board.readings,
       ((tremor, _), _, now) => now is not some(reading) or before.may_publish(tremor, reading),
     )
-    tx.guard_rule("a reading is its observer's own pick of an open tremor", readings_were_picked)
+    kept_readings_were_picked =
+      tx.keeps_rule("a reading is its observer's own pick of an open tremor", readings_were_picked)
+    proved require kept_readings_were_picked
   }
 }
 
-fn State.may_publish(self, tremor: TremorNumber, reading: Reading) -> Bool {
+pub fn State.may_publish(self, tremor: TremorNumber, reading: Reading) -> Bool {
   sheet = @sheets.get((tremor, reading.observer)) else return false
   calendar.is_open(tremor, @latest) and sheet.traces.any(trace => {
     trace.stage is :picked(pick) and pick.ring(trace.station) == reading.ring

@@ -29,6 +29,18 @@ test "only what an observer has picked can be published in their name" {
   })
 }
 
+test "the store refuses a second reading of one trace, and no other" {
+  var board = Board()
+  first = board.post(1, "ann", picked_ring)
+  again = Reading { ..first, number: 2, ring: Ring { ..picked_ring, gap: 9 } }
+  expect board.readings.has_conflict((1, 2), again)
+
+  next_door = Ring { ..picked_ring, station: Square { ..station, row: 5 } }
+  expect not board.readings.has_conflict((2, 1), again)
+  expect not board.readings.has_conflict((1, 2), Reading { ..again, observer: "bob" })
+  expect not board.readings.has_conflict((1, 2), Reading { ..again, ring: next_door })
+}
+
 test "a reading stays until its tremor is forgotten" {
   expect not is_allowed(state => state.board.forget(1))
 }
