@@ -180,6 +180,60 @@ test "whatever fails as a tremor closes, its readings are paid once" {
   })
 }
 
+test "whatever fails as a season ends, a predicted square is paid once" {
+  with_restless_server(() => {
+    _ = join("ann")
+    _ = send("ann", "predict k8")
+    while not next_news("ann").contains("the season's last") {}
+
+    simulate(() => wait(9s))
+    wait(20s)
+    faults = send("visitor", "faults")
+    points = points_for_k8(faults.lines())
+    expect send("visitor", "scores").lines()[1].words().list() == ["1", "ann", "0", "{points}"]
+  })
+}
+
+// Goes by the chart of the revealed faults.
+fn points_for_k8(lines: [Str]) -> Int {
+  if lines[9][24] == '#' { return 10 }
+  if lines[8..11].any(line => line[22..27].has('#')) { 3 } else { -4 }
+}
+
+test "each kind of action is kept, if the power fails just after it's confirmed" {
+  with_server(() => {
+    login = ann_picks()
+    _ = send("ann", "predict k8 m8")
+    views = ["island", "trace 1", "readings 1", "predict"]
+    before = views.map(view => send("ann", view))
+    action = each("plant f16", "lift i5", "pick 1 i5 3 9 1", "publish 1", "predict k9", "erase k8")
+    expect not send("ann", action).starts_with("!")
+    confirmed = views.map(view => send("ann", view))
+    expect confirmed != before
+
+    power_loss()
+    start([])
+    _ = send("later", login)
+    expect views.map(view => send("later", view)) == confirmed
+  })
+}
+
+test "a reading that races its tremor's closing is either paid or refused" {
+  with_restless_server(() => {
+    _ = ann_picks()
+    _ = send("ann", "pick 1 i5 0 75")  // No source is this far away.
+    for _ in 2..=4 { _ = next_news("ann") }
+
+    // The next tremor is from four to eight seconds away.
+    wait(each(3s, 5s, 6s, 7s, 9s))
+    reply = simulate(only: [], () => send("ann", "publish 1 i5"))
+    wait(10s)
+    is_published = reply.starts_with("Published")
+    expect is_published or reply == "! Tremor 1 is closed."
+    expect send("visitor", "scores").ends_with(if is_published { " -3" } else { " 0" })
+  })
+}
+
 test "the longest line is served, and a longer one closes the connection" {
   with_server(() => {
     _ = join("ann")
