@@ -43,7 +43,7 @@ pub fn answer(state: State, viewer: Name?, query: Query) -> Text {
     :survey(choice) => atlas.show_survey(state.board, state.latest, choice)
     :prediction => predictions.show(state, signed_in(viewer))
     :last_faults => predictions.show_last_faults(state, viewer)
-    :scores => reports.list_scores(state, viewer)
+    :scores => reports.list_scores(state.profiles(), viewer)
     :practice(drill) => practice.show(drill)
     :check_practice(drill, guess) => practice.check_answer(drill, guess)
   }

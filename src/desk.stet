@@ -1,6 +1,7 @@
 // An observer's work on their own traces: looking, picking arrivals and publishing.
-import ./board
+import ./board { Board, Key }
 import ./calendar { TremorNumber }
+import ./geology { Tremor }
 import ./island { Square }
 import ./observers { Name }
 import ./refusal { Refusal }
@@ -16,10 +17,11 @@ fn open_sheet(state: State, name: Name, tremor: TremorNumber) -> Sheet {
 
 pub fn show_traces(state: State, name: Name, tremor: TremorNumber) -> Text {
   sheet = open_sheet(state, name, tremor)
-  sheet.traces.map(trace => draw_trace(state, tremor, trace)).join("\n")
+  truth = state.tremor(tremor)
+  sheet.traces.map(trace => draw_trace(tremor, truth, trace)).join("\n")
 }
 
-fn draw_trace(state: State, tremor: TremorNumber, trace: Trace) -> Text {
+fn draw_trace(tremor: TremorNumber, truth: Tremor, trace: Trace) -> Text {
   (marks, status): (Arrivals?, Text) = match trace.stage {
     :blank => (none, "Mark it with: pick {tremor} {trace.station} FAST SLOW")
     :picked(pick) => (pick.arrivals, "Picked: {pick.ring(trace.station)}.")
@@ -28,7 +30,7 @@ fn draw_trace(state: State, tremor: TremorNumber, trace: Trace) -> Text {
 
   """
     Tremor {tremor} at {trace.station}, on {trace.station.ground().description}
-    {seismogram.draw(state.tremor(tremor), trace.station, marks)}
+    {seismogram.draw(truth, trace.station, marks)}
     {status}
     """
 }
@@ -37,12 +39,13 @@ pub fn pick(edit state: State, name: Name, tremor: TremorNumber, at: Square, pic
   var sheet = open_sheet(state, name, tremor)
   trace = sheet.pick(at, picked)
   state.sheets.put((tremor, name), sheet)
-  "{draw_trace(state, tremor, trace)}\nPick again to change it, or make it final: publish {tremor}"
+  drawing = draw_trace(tremor, state.tremor(tremor), trace)
+  "{drawing}\nPick again to change it, or make it final: publish {tremor}"
 }
 
 // Each reading on the board was there before, or else is a pick that this observer had made.
 pub spec fn adds_only_own_picks(state: State, before: State, name: Name) -> Bool {
-  every key: board.Key {
+  every key: Key {
     now = state.board.readings.row(key)
     now == before.board.readings.row(key)
       or (before.board.readings.row(key) is none
@@ -54,22 +57,53 @@ pub spec fn adds_only_own_picks(state: State, before: State, name: Name) -> Bool
 
 // With no station named, this publishes all of the tremor's picks.
 pub fn publish(edit state: State, name: Name, tremor: TremorNumber, only: Square?) -> Text {
-  claim adds_only_own_picks(state, old state, name)
-
-  var sheet = open_sheet(state, name, tremor), lines = List<Text>()
+  var sheet = open_sheet(state, name, tremor)
   stations: List<Square> = if only is some(station) { [station] } else { sheet.picked_stations() }
   if stations.is_empty() { fail Refusal.nothing_picked }
-  spec picked = sheet
+  reply = post_picks(edit state.board, edit sheet, tremor, name, stations)
+  state.sheets.put((tremor, name), sheet)
+  reply
+}
+
+spec fn adds_only_picks_on(
+  board: Board,
+  before: Board,
+  sheet: Sheet,
+  tremor: TremorNumber,
+  name: Name,
+) -> Bool {
+  every key: Key {
+    now = board.readings.row(key)
+    now == before.readings.row(key)
+      or (before.readings.row(key) is none
+        and key.0 == tremor
+        and now is some(reading)
+        and reading.observer == name
+        and any trace in sheet.traces {
+          trace.stage is :picked(picked) and picked.ring(trace.station) == reading.ring
+        })
+  }
+}
+
+fn post_picks(
+  edit board: Board,
+  edit sheet: Sheet,
+  tremor: TremorNumber,
+  name: Name,
+  stations: [Square],
+) -> Text {
+  claim adds_only_picks_on(board, old board, old sheet, tremor, name)
+
+  var lines = List<Text>()
   for station in stations {
-    invariant adds_only_own_picks(state, old state, name)
+    invariant adds_only_picks_on(board, old board, old sheet, tremor, name)
     invariant every trace in sheet.traces {
-      if trace.stage is :picked(_) { picked.traces.has(trace) }
+      if trace.stage is :picked(_) { (old sheet).traces.has(trace) }
     }
 
-    reading = state.board.post(tremor, name, sheet.publish(station))
+    reading = board.post(tremor, name, sheet.publish(station))
     lines.push("Published reading {reading.number} of tremor {tremor}: {reading.ring}.")
   }
 
-  state.sheets.put((tremor, name), sheet)
   lines.join("\n")
 }

@@ -9,6 +9,7 @@ import tasks
 import server/listener
 import server/rules
 import server/saved_state
+import ./privacy
 import ./seasons
 import ./state { database }
 import ./talk

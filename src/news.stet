@@ -1,5 +1,7 @@
 // What a connected player is told, unasked, when the island's time moves on.
+import ./board { Board }
 import ./calendar { TremorNumber }
+import ./geology { Tremor }
 import ./observers { Name }
 import ./predictions
 import ./reports
@@ -10,7 +12,8 @@ pub fn since(state: State, viewer: Name?, last_told: TremorNumber) -> Text {
   var lines = List<Text>()
   if viewer is some(name) {
     closed = calendar.closed_between(last_told, state.latest)
-    lines.append(closed.filter_map(tremor => judgments(state, name, tremor)))
+    truths = closed.map(tremor => (tremor, state.tremors.get(tremor)))
+    lines.append(judgments(state.board, name, truths))
   }
 
   season = calendar.season_of(state.latest)
@@ -23,11 +26,15 @@ pub fn since(state: State, viewer: Name?, last_told: TremorNumber) -> Text {
   lines.map(line => "* {line}").join("\n")
 }
 
-fn judgments(state: State, name: Name, tremor: TremorNumber) -> Text? {
-  own = state.board.readings_by(tremor, name)
-  if own.is_empty() { return none }
-  judged = own.map(reading => "{reading.ring.station} {reports.judge(state, tremor, reading)}")
-  "Tremor {tremor} has closed. Your readings: {judged.join("; ")}."
+// A tremor that has been forgotten has no truth, and no readings either.
+fn judgments(board: Board, name: Name, closed: [(TremorNumber, Tremor?)]) -> List<Text> {
+  closed.filter_map(((tremor, kept)) => {
+    truth = try kept
+    own = board.readings_by(tremor, name)
+    if own.is_empty() { return none }
+    judged = own.map(reading => "{reading.ring.station} {reports.judge(reading, truth)}")
+    "Tremor {tremor} has closed. Your readings: {judged.join("; ")}."
+  })
 }
 
 fn announce(state: State, viewer: Name?, tremor: TremorNumber) -> Text {

@@ -2,7 +2,7 @@
 import ./calendar
 import ./chart { Chart }
 import ./island { Square }
-import ./observers { Name, Observer }
+import ./observers { Name, Observer, Profile }
 import ./refusal { Refusal }
 import ./scoring { Accuracy }
 import ./state { State }
@@ -41,35 +41,39 @@ pub fn show_last_faults(state: State, viewer: Name?) -> Text {
     []
   }
 
+  """
+    The faults of season {calendar.season_of(state.latest) - 1}
+    {draw_faults(faults, predicted)}
+    # fault   You predicted: * on one   + beside one   x elsewhere
+    {outcome(state, viewer)}
+    """
+}
+
+fn draw_faults(faults: [Square], predicted: [Square]) -> Text {
   var drawing = Chart()
   drawing.mark(faults, '#')
   for square in predicted {
     drawing.mark([square], scoring.accuracy(square, faults).symbol)
   }
 
-  """
-    The faults of season {calendar.season_of(state.latest) - 1}
-    {drawing.draw()}
-    # fault   You predicted: * on one   + beside one   x elsewhere
-    {outcome(state, viewer)}
-    """
+  drawing.draw()
 }
 
 // Says who won the last season, and how the viewer did.
 pub fn outcome(state: State, viewer: Name?) -> Text {
-  result = winners(state)
+  result = winners(state.profiles())
   name = viewer else return result
   last = state.observer(name).last_season
   earned = scoring.prediction_points(last.prediction, state.revealed_faults)
   "{result} Your prediction earned {scoring.signed(earned)}, and you finished on {last.points}."
 }
 
-fn winners(state: State) -> Text {
+fn winners(profiles: [Profile]) -> Text {
   var best = 0, names = List<Name>()
-  for row in state.observers.all() {
-    points = row.value().last_season.points
+  for profile in profiles {
+    points = profile.last_season_points
     if points > best { (best, names) = (points, []) }
-    if points == best { names.push(row.key()) }
+    if points == best { names.push(profile.name) }
   }
 
   if best == 0 { return "Nobody won it." }

@@ -1,8 +1,11 @@
 // Listings of the tremors, the readings and the scores.
+import ./board { Board }
 import ./calendar { TremorNumber }
+import ./geology { Tremor }
 import ./locate { Reading }
-import ./observers { Name }
+import ./observers { Name, Profile }
 import ./scoring
+import ./sheets { Sheet }
 import ./state { State }
 
 const readings_per_page = 50
@@ -11,34 +14,40 @@ const leaders_shown = 20
 // Says how far the season has got, and what the viewer has left to do.
 pub fn show_status(state: State, viewer: Name?) -> Text {
   left = calendar.tremors_left_in_season(state.latest).with_noun("tremor", "tremors")
-  var lines: List<Text> = ["Season {calendar.season_of(state.latest)} has {left} to come."]
-  for tremor in calendar.open_tremors(state.latest) {
-    count = state.board.readings.count_under(tremor).with_noun("reading", "readings")
-    var line = "Tremor {tremor} is open, with {count}."
-    if viewer is some(name) and state.sheets.get((tremor, name)) is some(sheet) {
-      traces = sheet.traces.map(trace => "{trace.station} {trace.stage.description()}")
-      line.add(" Yours: {traces.join(", ")}")
-    }
+  heading = "Season {calendar.season_of(state.latest)} has {left} to come."
+  lines = calendar.open_tremors(state.latest).map(tremor => {
+    sheet = if viewer is some(name) { state.sheets.get((tremor, name)) } else { none }
+    describe_open_tremor(state.board, tremor, sheet)
+  })
 
-    lines.push(line)
-  }
+  ([heading] + lines).join("\n")
+}
 
-  lines.join("\n")
+fn describe_open_tremor(board: Board, tremor: TremorNumber, own_sheet: Sheet?) -> Text {
+  count = board.readings.count_under(tremor).with_noun("reading", "readings")
+  line = "Tremor {tremor} is open, with {count}."
+  sheet = own_sheet else return line
+  traces = sheet.traces.map(trace => "{trace.station} {trace.stage.description()}")
+  "{line} Yours: {traces.join(", ")}"
 }
 
 // A reading is judged only when its tremor closes, or players could probe for the source.
 pub fn list_readings(state: State, tremor: TremorNumber, first: Int) -> Text {
   state.check_tremor(tremor)
-  published = state.board.readings_of(tremor)
-  is_open = calendar.is_open(tremor, state.latest)
+  truth = if calendar.is_open(tremor, state.latest) { none } else { some(state.tremor(tremor)) }
+  readings_page(tremor, state.board.readings_of(tremor), truth, first)
+}
+
+// While the tremor is open, there's no truth to judge by.
+fn readings_page(tremor: TremorNumber, published: [Reading], truth: Tremor?, first: Int) -> Text {
   count = published.size.with_noun("reading", "readings")
   var lines: List<Text> = [
-    "Tremor {tremor} is {if is_open { "open" } else { "closed" }}, with {count}.",
+    "Tremor {tremor} is {if truth is none { "open" } else { "closed" }}, with {count}.",
   ]
 
   rest = published.filter(reading => reading.number >= first)
   for reading in rest.first_items(readings_per_page) {
-    judgment = if is_open { "" } else { "  ({judge(state, tremor, reading)})" }
+    judgment = if truth is some(known) { "  ({judge(reading, known)})" } else { "" }
     lines.push("{reading.describe()}{judgment}")
   }
 
@@ -49,19 +58,21 @@ pub fn list_readings(state: State, tremor: TremorNumber, first: Int) -> Text {
   lines.join("\n")
 }
 
-pub fn judge(state: State, tremor: TremorNumber, reading: Reading) -> Text {
-  points = scoring.reading_points(reading.ring, state.tremor(tremor))
+pub fn judge(reading: Reading, truth: Tremor) -> Text {
+  points = scoring.reading_points(reading.ring, truth)
   "{if points > 0 { "sound" } else { "missed" }}, {scoring.signed(points)}"
 }
 
 // The leaders of this season, and the viewer wherever they stand. Equal scores share a place.
-pub fn list_scores(state: State, viewer: Name?) -> Text {
-  ranked = state.observers.all().to_list().sorted_by(((_, observer)) => -observer.season_points)
+pub fn list_scores(profiles: [Profile], viewer: Name?) -> Text {
+  ranked = profiles.sorted_by(profile => -profile.season_points)
   var lines: List<Text> = [score_line("", "observer", "season", "all time")]
-  for position, (name, observer) in ranked {
-    if position >= leaders_shown and viewer != name { continue }
-    place = 1 + ranked.count(((_, other)) => other.season_points > observer.season_points)
-    lines.push(score_line("{place}", name, "{observer.season_points}", "{observer.total_points}"))
+  for position, profile in ranked {
+    if position >= leaders_shown and viewer != profile.name { continue }
+    place = 1 + ranked.count(other => other.season_points > profile.season_points)
+    lines.push(
+      score_line("{place}", profile.name, "{profile.season_points}", "{profile.total_points}")
+    )
   }
 
   lines.join("\n")

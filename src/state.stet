@@ -6,7 +6,7 @@ import ./calendar { TremorNumber }
 import ./geology { Tremor }
 import ./island { Square }
 import ./locate { Reading }
-import ./observers { Name, Observer }
+import ./observers { Name, Observer, Profile }
 import ./refusal { Refusal }
 import ./sheets { Sheet }
 
@@ -87,6 +87,13 @@ pub fn State.join(edit self, name: Name, key: Str) {
 // The name has to be that of someone who has signed in.
 pub fn State.observer(self, name: Name) -> Observer {
   @observers.get(name) else panic("observers are never removed")
+}
+
+// A reply that goes through all the observers takes them from here, in the order of their names.
+pub fn State.profiles(self) -> List<Profile> {
+  claim result == @observers.entries().map(((name, observer)) => observer.profile(name))
+
+  @observers.all().to_list().map(((name, observer)) => observer.profile(name))
 }
 
 pub fn State.edit_observer<E>(edit self, name: Name, make_edit: fn(edit Observer) fails E) fails E {

@@ -16,7 +16,7 @@ pub fn lift(edit state: State, name: Name, square: Square) -> Text {
 
 pub fn show_island(state: State, viewer: Name?) -> Text {
   var drawing = Chart()
-  for row in state.observers.all() { drawing.mark(row.value().stations, 'o') }
+  drawing.mark(state.profiles().flat_map(profile => profile.stations), 'o')
   if viewer is some(name) { drawing.mark(state.observer(name).stations, '@') }
   "{drawing.draw()}\n{chart.ground_legend}\n@ your station   o someone else's"
 }
