@@ -66,6 +66,25 @@ pub State is saved_state.Stored {
     kept_readings_were_picked =
       tx.keeps_rule("a reading is its observer's own pick of an open tremor", readings_were_picked)
     proved require kept_readings_were_picked
+
+    is_new_season = calendar.season_of(after.latest) > calendar.season_of(before.latest)
+    faults_stay_buried = after.revealed_faults
+      == if is_new_season { before.faults } else { before.revealed_faults }
+    kept_faults_stay_buried =
+      tx.keeps_rule("the faults are revealed just as their season ends", faults_stay_buried)
+    proved require kept_faults_stay_buried
+
+    faults_stay_put = after.faults == before.faults or is_new_season or before.latest == 0
+    kept_faults_stay_put = tx.keeps_rule("the faults move only between seasons", faults_stay_put)
+    proved require kept_faults_stay_put
+
+    truth_is_final = after.tremors.all_changes(before.tremors, (tremor, was, now) => {
+      was is none or (now is none and tremor <= after.latest - calendar.kept_tremors)
+    })
+
+    kept_truth_is_final =
+      tx.keeps_rule("what shook stays as it is until it's forgotten", truth_is_final)
+    proved require kept_truth_is_final
   }
 }
 

@@ -56,3 +56,13 @@ test "time can't skip or go back, and only its passing pays points" {
   expect not is_allowed(state => { state.latest = 0 })
   expect not is_allowed(state => state.edit_observer("bob", bob => bob.award(5)))
 }
+
+test "the faults are neither revealed nor moved in the middle of a season" {
+  expect not is_allowed(state => { state.revealed_faults = state.faults })
+  expect not is_allowed(state => { state.faults = [station] })
+}
+
+test "a tremor can't be rewritten, or forgotten early" {
+  expect not is_allowed(state => state.tremors.put(1, Tremor { ..state.tremor(1), sources: [] }))
+  expect not is_allowed(state => state.tremors.remove(1))
+}
