@@ -143,6 +143,30 @@ fn ann_picks() -> Text {
   login
 }
 
+test "each connection is answered as its own observer, and sees nothing of another's work" {
+  with_server(() => {
+    _ = join("bob")
+    _ = send("bob", "plant n11")
+    _ = ann_picks()
+    _ = send("visitor", "help")
+    lines = ["status", "trace 1", "predict", "publish 1", "publish 1 n11", "readings 1", "map 1"]
+    outsiders_see = ["bob", "visitor"].flat_map(who => lines.map(line => send(who, line)))
+    expect not outsiders_see.any(reply => reply.contains("Picked") or reply.contains("Published"))
+
+    expect send("ann", "pick 1 n11 3 9").contains("Picked")
+    expect send("ann", "predict k8").contains("on 1 of the 40")
+    expect ["bob", "visitor"].flat_map(who => lines.map(line => send(who, line))) == outsiders_see
+  })
+}
+
+test "a key signs in only its own observer" {
+  with_server(() => {
+    _ = join("ann")
+    bobs_login = join("bob")
+    expect send("thief", bobs_login.replace("bob", "ann")) == "! That name and key don't match."
+  })
+}
+
 test "a pick is published once, though two connections ask at once" {
   with_server(() => {
     _ = send("second", ann_picks())

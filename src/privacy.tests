@@ -1,0 +1,99 @@
+// The proofs compare one reply at a time. These tests play whole games, from the lines that are
+// typed, and so would also catch a secret that gets out as time moves on.
+import random
+import ./games { new_game, shake }
+import ./protocol { Verb }
+
+// What a player is told in answer to a line, be it a reply or a refusal.
+fn told(edit state: State, viewer: Name?, line: Str) -> Text {
+  match protocol.parse(line) {
+    :query(_) => games.ask(state, viewer, line)
+    :action(_) => games.play(edit state, commands.signed_in(viewer), line)
+    :join(_) | :login(_, _) | :quit => "This is up to the session."
+  } catch refusal {
+    "! {refusal.message()}"
+  }
+}
+
+// Every verb, and the arguments that are likeliest to get at Ann's work on this tremor.
+fn prying_lines(tremor: Int) -> List<Text> {
+  choices = ["agreed", "only ann", "without ann", "only 1 2", "without 1"]
+  Verb.all.map(verb => Text(verb.name))
+    + choices.flat_map(choice => ["map {tremor} {choice}", "survey {choice}"])
+    + [
+      "readings {tremor}",
+      "readings {max(tremor - 4, 1)}",
+      "predict K8 M8",
+      "erase L8",
+      "plant I5",
+    ]
+    + ["trace {tremor}", "pick {tremor} I5 3 9", "publish {tremor} I5", "publish {tremor} N11"]
+    + ["pick {tremor} N11 3 9", "publish {tremor}"]
+}
+
+// Bob and a visitor try them all in both worlds.
+fn expect_nobody_can_tell(edit a: State, edit b: State, lines: [Text]) {
+  for viewer in [some(Name("bob")), none] {
+    expect news.since(a, viewer, a.latest - 1) == news.since(b, viewer, b.latest - 1)
+    for line in lines {
+      expect told(edit a, viewer, line) == told(edit b, viewer, line)
+    }
+  }
+}
+
+test "all season, nobody can tell whether I've picked or predicted" {
+  set_time_limit(120s)
+  var busy = new_game(), idle = new_game(), rng = random.new(1)
+  for tremor in 1..=20 {
+    shake(edit busy)
+    shake(edit idle)
+    for line in ["pick {tremor} F16 3 9", "publish {tremor}"] {
+      expect told(edit busy, "ann", line) == told(edit idle, "ann", line)
+    }
+
+    for line in [
+      "pick {tremor} N11 0 {rng.below(76)}",
+      "pick {tremor} I5 3 9",
+      "predict K8 M{rng.between(5, 12)}",
+      "erase L8",
+    ] {
+      _ = games.play(edit busy, "ann", line)
+    }
+
+    expect_nobody_can_tell(edit busy, edit idle, prying_lines(tremor))
+  }
+}
+
+test "apart from my traces, nothing tells where the faults or an open tremor's sources are" (
+  seed: u64,
+) {
+  var a = new_game()
+  shake(edit a, 20)
+  var b = copy a
+  for tremor in 21..=24 {
+    shake(edit a)
+    shake(edit b, seed: seed)
+    for line in ["pick {tremor} I5 3 20 5", "pick {tremor} F16 3 20 5", "publish {tremor}"] {
+      _ = games.play(edit a, "ann", line)
+      _ = games.play(edit b, "ann", line)
+    }
+
+    // A pick is answered with its trace, so that reply is left out. Publishing it is compared.
+    _ = games.play(edit a, "bob", "pick {tremor} T17 3 20 5")
+    _ = games.play(edit b, "bob", "pick {tremor} T17 3 20 5")
+    lines = prying_lines(tremor)
+      .filter(line => not line.starts_with("trace") and not line.contains("N11 3"))
+    expect_nobody_can_tell(edit a, edit b, lines)
+  }
+}
+
+test "my traces are the same wherever others have planted" {
+  var a = new_game(), b = new_game()
+  for line in ["lift I5", "plant J7"] { _ = games.play(edit b, "ann", line) }
+  shake(edit a)
+  shake(edit b)
+  traces = games.ask(a, "bob", "trace")
+  expect traces == games.ask(b, "bob", "trace")
+  expect traces.lines().filter_map(line => line.strip_prefix("Tremor 1 at ")?.cut(',').0)
+    == ["S4", "T17", "N11"]
+}
