@@ -49,6 +49,8 @@ fn draw_area(squares: [Square], chosen: [Reading]) -> Text {
   var drawing = Chart()
   drawing.mark(chosen.map(reading => reading.ring.station), 'o')
   drawing.mark(squares, '#')
+
+  // Neither the ground nor a station is drawn as a #, or hides one.
   prove every square: Square { (drawing.symbol_of(square) == '#') == squares.has(square) }
   names = if squares.size <= max_pinned_area { ": {chart.list_squares(squares)}" } else { "." }
   grid = drawing.draw()
@@ -56,6 +58,8 @@ fn draw_area(squares: [Square], chosen: [Reading]) -> Text {
     # fits every chosen reading   o a reading's station
     {squares.size.with_noun("square fits", "squares fit")}{names}
     """
+
+  // The caption comes after the grid's last line, so it moves no square.
   proof parts_join(grid, '\n', caption)
   "{grid}\n{caption}"
 }

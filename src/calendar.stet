@@ -73,6 +73,7 @@ pub proof fn a_closed_tremor_stays_closed(
 pub proof fn each_tremor_closes_once(tremor: TremorNumber, latest: TremorNumber) {
   require tremor >= 1
 
+  // It's open until three more have come, or its season ends.
   spec last_open = min(tremor + 3, (tremor + 19) / 20 * 20)
   claim closed_by_next(latest).count_of(tremor) == if latest == last_open { 1 } else { 0 }
   claim is_open(tremor, latest) == (tremor <= latest <= last_open)

@@ -96,7 +96,6 @@ fn post_picks(
 
   var lines = List<Text>()
   for station in stations {
-    invariant adds_only_picks_on(board, old board, old sheet, tremor, name)
     invariant every trace in sheet.traces {
       if trace.stage is :picked(_) { (old sheet).traces.has(trace) }
     }

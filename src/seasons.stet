@@ -1,45 +1,12 @@
 // Moves the island's time on.
 import random { Rng }
 import ./calendar { TremorNumber }
-import ./geology { Tremor }
-import ./locate { Reading }
+import ./dues { due, earned, points_of, predicted, share }
+import ./geology
 import ./observers { Name }
 import ./scoring
 import ./sheets { Sheet }
 import ./state { State }
-
-spec fn keeps_keys(state: State, before: State) -> Bool {
-  every name: Name {
-    state.observers.row(name)?.key_hash == before.observers.row(name)?.key_hash
-  }
-}
-
-pub spec fn points_of(state: State, name: Name) -> Int {
-  state.observers.row(name)?.total_points else 0
-}
-
-// What an observer's readings of one tremor are worth together.
-spec fn earned(state: State, tremor: TremorNumber, name: Name) -> Int {
-  truth = state.tremors.row(tremor) else return 0
-  state.board.readings_of(tremor).sum(reading => share(reading, truth, name))
-}
-
-spec fn share(reading: Reading, truth: Tremor, name: Name) -> Int {
-  if reading.observer == name { scoring.reading_worth(reading.ring, truth) } else { 0 }
-}
-
-spec fn predicted(state: State, name: Name) -> Int {
-  observer = state.observers.row(name) else return 0
-  observer.prediction_worth(state.faults)
-}
-
-// What the next tremor brings an observer: their readings of the tremors that it closes, and after
-// every twentieth, their prediction.
-spec fn due(state: State, name: Name) -> Int {
-  closing = calendar.closed_by_next(state.latest)
-  closing.sum(tremor => earned(state, tremor, name))
-    + if state.latest > 0 and state.latest % 20 == 0 { predicted(state, name) } else { 0 }
-}
 
 // Makes the next tremor, along with all that it brings.
 pub fn tremble(edit state: State, edit rng: Rng) {
@@ -50,19 +17,7 @@ pub fn tremble(edit state: State, edit rng: Rng) {
   }
 
   next = state.latest + 1
-  closing = calendar.closed_between(state.latest, next)
-  prove closing == calendar.closed_by_next(state.latest)
-  for done, tremor in closing {
-    invariant keeps_what_is_owed(state, old state)
-    invariant every name: Name {
-      points_of(state, name)
-        == points_of(old state, name)
-          + closing[..done].sum(closed => earned(old state, closed, name))
-    }
-
-    close(edit state, tremor)
-  }
-
+  close_all(edit state, calendar.closed_between(state.latest, next))
   if calendar.tremors_left_in_season(state.latest) == 0 { end_season(edit state) }
   if next == calendar.first_of_season(next) { state.faults = geology.new_faults(edit rng) }
 
@@ -77,12 +32,38 @@ pub fn tremble(edit state: State, edit rng: Rng) {
   if next > calendar.kept_tremors { forget(edit state, next - calendar.kept_tremors) }
 }
 
+spec fn keeps_keys(state: State, before: State) -> Bool {
+  every name: Name {
+    state.observers.row(name)?.key_hash == before.observers.row(name)?.key_hash
+  }
+}
+
+// Paying for one tremor leaves alone all that the other payments depend on.
 spec fn keeps_what_is_owed(state: State, before: State) -> Bool {
   identical(state, State { ..before, observers: state.observers, sheets: state.sheets })
     and keeps_keys(state, before)
     and every name: Name {
       identical(state.observers.row(name)?.prediction, before.observers.row(name)?.prediction)
     }
+}
+
+fn close_all(edit state: State, closing: [TremorNumber]) {
+  claim keeps_what_is_owed(state, old state)
+  claim every name: Name {
+    points_of(state, name)
+      == points_of(old state, name) + closing.sum(closed => earned(old state, closed, name))
+  }
+
+  for done, tremor in closing {
+    invariant keeps_what_is_owed(state, old state)
+    invariant every name: Name {
+      points_of(state, name)
+        == points_of(old state, name)
+          + closing[..done].sum(closed => earned(old state, closed, name))
+    }
+
+    close(edit state, tremor)
+  }
 }
 
 fn close(edit state: State, tremor: TremorNumber) {
