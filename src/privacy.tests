@@ -87,6 +87,26 @@ test "apart from my traces, nothing tells where the faults or an open tremor's s
   }
 }
 
+test "a closed tremor shows nothing of its sources but how its readings were judged" (seed: u64) {
+  var a = new_game(), b = new_game()
+  for tremor in 1..=6 {
+    shake(edit a)
+    shake(edit b, seed: seed)
+
+    // No source is this far away, so the reading is judged alike in both worlds.
+    for line in ["pick {tremor} I5 0 75", "publish {tremor}"] {
+      _ = games.play(edit a, "ann", line)
+      _ = games.play(edit b, "ann", line)
+    }
+
+    expect news.since(a, "ann", tremor - 1) == news.since(b, "ann", tremor - 1)
+  }
+
+  for tremor in 1..=2 {
+    expect_nobody_can_tell(edit a, edit b, prying_lines(tremor).filter(line => line != "trace"))
+  }
+}
+
 test "my traces are the same wherever others have planted" {
   var a = new_game(), b = new_game()
   for line in ["lift I5", "plant J7"] { _ = games.play(edit b, "ann", line) }
