@@ -52,27 +52,55 @@ comes between replies, in lines that begin with `* ` and an empty line after the
 
 ## What's proved
 
-- Given the chosen readings, a square is a candidate exactly when it fits them all, so more readings
-  never enlarge the area.
-- There's a conflict exactly when no square fits. The readings that it names are among those chosen,
-  and contradict each other.
-- A choice never brings in a reading that it wasn't given, and with no choice they're all used.
-  Which ones `only`, `without` and `agreed` keep is only tested, as is fetching them from the board
-  and drawing the map.
-- A gap that's off by less than its tolerance never rules out the source, and an exact one always
-  scores above zero. That the trace shows the waves in the right seconds is only tested.
-- A closed tremor never counts as open later, a prediction is emptied as it's paid, and an observer
-  never has two stations standing on one square.
+The proofs start from a parsed command and the name that's signed in, and end at the reply's text.
+They cover calls that return, and take the store's word for what its tables do.
 
-These are checked on every change, and nothing is saved if one is broken: a reading is its
-observer's own pick of an open tremor, there's one at most for each trace, and it's never edited. A
-name keeps its key, and points are paid only as a tremor comes.
+**Maps**
+- The reply to `map` has a `#` on a square exactly when it fits every chosen reading, and reports a
+  conflict exactly when no square does. The readings are that tremor's rows on the board, and each
+  choice keeps just those that it should. `agreed` keeps a largest group that shares a square.
+- A map is refused only for a tremor that isn't on record, or a name or number that matches nothing.
+- Publishing more never enlarges the area for any choice but `agreed`.
+- The readings that a conflict blames are among those chosen, and contradict each other.
+- Only tested: the lines that list those readings and that each is needed, a map's heading and
+  caption, which group `agreed` takes in a tie, and all of the survey's drawing.
 
-The rest is only tested. That includes the amounts of points, that each is paid once, that confirmed
-commands survive a crash, and that no reply gives away a secret. The code that draws the public maps
-is handed only the board of published readings. test/season.py has two bots play a season on the
-built server. slow/crowd.py plays one with 2,000 observers, in which the server took 140 MB, and
-0.2 s for its slowest query.
+**Picks**
+- If my two marks are together off by less than my tolerance, my reading fits the place that shook.
+  The true gap is twice the distance, to the nearest second.
+- Only tested: that the drawn trace jumps in the true seconds. That's read back from the paper at
+  every distance on land, averaged over noise, since noise may hide a wave on any one trace.
+
+**Points**
+- Each tremor adds to my all-time score just what the guide promises for my readings of the tremors
+  that it closes, and at a season's end for my prediction, which is then emptied. Each tremor closes
+  once, and no other change moves that score.
+- Only tested, against a plain ledger: the season's score, and the scores that are shown.
+
+**Every change** keeps these rules, which are also checked before it's saved:
+- A reading is its observer's own pick of an open tremor, and stays as it is until that's forgotten.
+- A name keeps its key, and time moves on by one tremor at most.
+- The faults move only between seasons, and are revealed just as theirs ends. A tremor is never
+  rewritten.
+
+An action never publishes for another observer, or touches their account or picks, and nobody has
+two stations on one square. That a trace gives one reading at most is checked by the store on every
+change, and isn't proved.
+
+**Secrets**
+- No reply, refusal or news depends on this season's faults, on an open tremor's sources, or on
+  another observer's picks or prediction. The one exception is that `trace` and `pick` draw my own
+  traces of the tremor that I name. Nobody else can tell that I've picked or predicted at all.
+- The proofs treat a closed tremor's sources as public. That only its judgments are shown is tested.
+- Only tested: that my traces are those of my own stations, that the next tremor copies no secret
+  into view, and that a connection is answered as the observer who signed in.
+- Nothing checks how long a reply takes. Faults and noise come from a fast generator with a random
+  64-bit seed, which isn't a cryptographic one.
+
+The rest is only tested. That includes parsing, signing in, that a valid action is accepted, and
+that confirmed commands survive a crash. test/season.py has two bots play a season on the built
+server. slow/crowd.py plays one with 2,000 observers, in which the server took 140 MB, and 0.2 s for
+its slowest query.
 
 ## The code
 
@@ -84,4 +112,5 @@ built server. slow/crowd.py plays one with 2,000 observers, in which the server 
 | locate, choices, atlas, chart | Pool readings, and draw the public maps |
 | state, observers, sheets, board | What's saved, and its rules |
 | calendar, seasons, scoring | Close tremors, end seasons, and pay points |
+| dues, privacy | For proofs alone: what each observer is owed, and what they mustn't learn |
 | stations, desk, predictions, reports, practice, news, help | The other commands, and what players are told |
