@@ -75,6 +75,7 @@ They cover calls that return, and take the store's word for what its tables do.
 - Each tremor adds to my all-time score just what the guide promises for my readings of the tremors
   that it closes, and at a season's end for my prediction, which is then emptied. Each tremor closes
   once, and no other change moves that score.
+- A season's winners are exactly those who finished it on the highest score above zero.
 - Only tested, against a plain ledger: the season's score, and the scores that are shown.
 
 **Every change** keeps these rules, which are also checked before it's saved:

@@ -34,22 +34,10 @@ pub type Observer {
 pub Observer is store.Row
 
 // What anyone may know about an observer.
-pub data Profile {
-  name: Name,
-  stations: List<Square>,
-  season_points: Int,
-  total_points: Int,
-  last_season_points: Int,
-}
+pub data Profile { name: Name, stations: List<Square>, season_points: Int, total_points: Int }
 
 pub fn Observer.profile(self, name: Name) -> Profile {
-  Profile {
-    name,
-    stations: @stations,
-    season_points: @season_points,
-    total_points: @total_points,
-    last_season_points: @last_season.points,
-  }
+  Profile { name, stations: @stations, season_points: @season_points, total_points: @total_points }
 }
 
 pub fn Observer.new(key: Str) -> Observer { Observer { key_hash: sha256.sha256(key) } }

@@ -2,10 +2,10 @@
 import ./calendar
 import ./chart { Chart }
 import ./island { Square }
-import ./observers { Name, Observer, Profile }
+import ./observers { Name, Observer }
 import ./refusal { Refusal }
 import ./scoring { Accuracy }
-import ./state { State }
+import ./state { State, Winners }
 
 pub fn predict(edit state: State, name: Name, corners: [Square]) -> Text {
   state.edit_observer(name, observer => observer.predict(island.path(corners)))
@@ -61,22 +61,16 @@ fn draw_faults(faults: [Square], predicted: [Square]) -> Text {
 
 // Says who won the last season, and how the viewer did.
 pub fn outcome(state: State, viewer: Name?) -> Text {
-  result = winners(state.profiles())
+  result = name_winners(state.winners())
   name = viewer else return result
   last = state.observer(name).last_season
   earned = scoring.prediction_points(last.prediction, state.revealed_faults)
   "{result} Your prediction earned {scoring.signed(earned)}, and you finished on {last.points}."
 }
 
-fn winners(profiles: [Profile]) -> Text {
-  var best = 0, names = List<Name>()
-  for profile in profiles {
-    points = profile.last_season_points
-    if points > best { (best, names) = (points, []) }
-    if points == best { names.push(profile.name) }
-  }
-
-  if best == 0 { return "Nobody won it." }
+fn name_winners(winners: Winners) -> Text {
+  Winners { points, names } = winners
+  if names.is_empty() { return "Nobody won it." }
   who = if names.size <= 3 { names.join(" and ") } else { "{names.size} observers" }
-  "It was won by {who}, with {best.with_noun("point", "points")}."
+  "It was won by {who}, with {points.with_noun("point", "points")}."
 }

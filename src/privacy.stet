@@ -3,10 +3,10 @@
 import ./calendar { TremorNumber }
 import ./commands
 import ./news
-import ./observers { Name }
+import ./observers { Name, Profile }
 import ./protocol { Action, Query }
 import ./refusal { Refusal }
-import ./state { State }
+import ./state { State, Winners }
 
 // The islands agree in all that's public, and in the viewer's own work. They may have different
 // faults, different sources for each open tremor, and different picks and predictions by others.
@@ -39,6 +39,9 @@ spec fn shake_my_needles_alike(a: State, b: State, name: Name, tremor: TremorNum
   a.sheets.row((tremor, name)) is none or have_the_same_truth(a, b, tremor)
 }
 
+// These are public too. The proofs compare them as they run, since they take a walk of the table.
+fn standings(state: State) -> (List<Profile>, Winners) { (state.profiles(), state.winners()) }
+
 // A refusal could tell a secret too, so those are compared as well.
 type Outcome = replied(Text) | refused(Refusal)
 
@@ -63,7 +66,7 @@ pub fn no_query_tells(a: State, b: State, viewer: Name?, query: Query) -> Bool f
 
   claim result
 
-  a.profiles() != b.profiles() or ask(a, viewer, query) == ask(b, viewer, query)
+  standings(a) != standings(b) or ask(a, viewer, query) == ask(b, viewer, query)
 }
 
 pub fn no_news_tells(a: State, b: State, viewer: Name?, last_told: TremorNumber) -> Bool
@@ -71,7 +74,7 @@ pub fn no_news_tells(a: State, b: State, viewer: Name?, last_told: TremorNumber)
   proved require look_alike(a, b, viewer)
   claim result
 
-  a.profiles() != b.profiles()
+  standings(a) != standings(b)
     or news.since(a, viewer, last_told) == news.since(b, viewer, last_told)
 }
 
@@ -103,9 +106,22 @@ pub fn private_work_leaves_no_sign(
   prove now.size == rows.size
   prove every i in 0..rows.size { now[i].0 == rows[i].0 }
   prove every i in 0..rows.size { now[i].1.profile(now[i].0) == rows[i].1.profile(rows[i].0) }
-  has_the_same_profiles = state.profiles() == after.profiles()
+  (won, won_after) = (state.winners(), after.winners())
+  prove every each: Name {
+    state.last_season_points(each) == after.last_season_points(each)
+  }
+
+  prove if won.points > 0 { state.last_season_points(won.names[0]) == won.points }
+  prove if won_after.points > 0 {
+    after.last_season_points(won_after.names[0]) == won_after.points
+  }
+
+  prove won.points == won_after.points
+  prove is_permutation(won.names, won_after.names)
+  prove won.names == won_after.names
+  has_the_same_standings = standings(state) == standings(after)
   proof_only(
-    has_the_same_profiles
+    has_the_same_standings
       and look_alike(state, after, viewer)
       and identical(state.tremors, after.tremors)
   )

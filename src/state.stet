@@ -108,11 +108,47 @@ pub fn State.observer(self, name: Name) -> Observer {
   @observers.get(name) else panic("observers are never removed")
 }
 
-// A reply that goes through all the observers takes them from here, in the order of their names.
+// What anyone may know about each observer, in the order of their names.
 pub fn State.profiles(self) -> List<Profile> {
   claim result == @observers.entries().map(((name, observer)) => observer.profile(name))
 
   @observers.all().to_list().map(((name, observer)) => observer.profile(name))
+}
+
+// The best score of the last season, and who had it. Nobody wins with a score of 0 or less.
+pub data Winners { points: Int, names: List<Name> }
+
+pub spec fn State.last_season_points(self, name: Name) -> Int {
+  @observers.row(name)?.last_season.points else 0
+}
+
+// Every connection asks for this as a season ends, so it doesn't copy out all the profiles.
+pub fn State.winners(self) -> Winners {
+  claim every name: Name { @last_season_points(name) <= result.points }
+  claim every name: Name {
+    result.names.count_of(name)
+      == if 0 < @last_season_points(name) == result.points { 1 } else { 0 }
+  }
+
+  claim result.points >= 0 and (result.points == 0) == result.names.is_empty()
+  claim result.names.is_sorted()
+
+  var best = 0, names = List<Name>()
+  for row in @observers.all() {
+    invariant best >= 0 and (best == 0) == names.is_empty()
+    invariant every name: Name {
+      is_done = _rest.rows_left().get(name) is none
+      (not is_done or @last_season_points(name) <= best)
+        and names.count_of(name)
+          == if is_done and 0 < @last_season_points(name) == best { 1 } else { 0 }
+    }
+
+    points = row.value().last_season.points
+    if points > best { (best, names) = (points, []) }
+    if points == best and best > 0 { names.push(row.key()) }
+  }
+
+  Winners { points: best, names: names.sorted() }
 }
 
 pub fn State.edit_observer<E>(edit self, name: Name, make_edit: fn(edit Observer) fails E) fails E {
