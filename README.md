@@ -91,7 +91,8 @@ change, and isn't proved.
 **Secrets**
 - No reply, refusal or news depends on this season's faults, on an open tremor's sources, or on
   another observer's picks or prediction. The one exception is that `trace` and `pick` draw my own
-  traces of the tremor that I name. Nobody else can tell that I've picked or predicted at all.
+  traces of the tremor that I name. Picking or predicting changes nothing that anyone else is told,
+  until the prediction is scored.
 - The proofs treat a closed tremor's sources as public. That only its judgments are shown is tested.
 - Only tested: that my traces are those of my own stations, that the next tremor copies no secret
   into view, and that a connection is answered as the observer who signed in.
