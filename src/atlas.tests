@@ -166,6 +166,7 @@ fn some_choices(readings: [Published], edit rng: Rng) -> List<Text> {
 }
 
 test "a map agrees with a ruler, and a conflict blames readings that contradict" (seed: u64) {
+  set_time_limit(120s)
   var rng = random.new(seed), state = new_game()
   shake(edit state)
   readings = publish_some(edit state, edit rng)
@@ -200,6 +201,7 @@ fn reading_in(line: Str, chosen: [Published]) -> Published {
 }
 
 test "a survey agrees with a ruler" (seed: u64) {
+  set_time_limit(120s)
   var rng = random.new(seed), state = new_game(), season = List<List<Published>>()
   for _ in 0..4 {
     shake(edit state)

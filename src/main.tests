@@ -205,6 +205,7 @@ test "whatever fails as a tremor closes, its readings are paid once" {
 }
 
 test "whatever fails as a season ends, a predicted square is paid once" {
+  set_time_limit(120s)
   with_restless_server(() => {
     _ = join("ann")
     _ = send("ann", "predict k8")

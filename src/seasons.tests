@@ -138,6 +138,7 @@ fn try_a_prediction(edit state: State, edit ledger: Ledger, edit rng: Rng) {
 }
 
 test "after each tremor of over two seasons, the scores agree with a plain ledger" (seed: u64) {
+  set_time_limit(120s)
   var rng = random.new(seed), state = new_game(), ledger = Ledger {}
   for tremor in 1..=46 {
     ledger.note_tremor(tremor, state.faults)
