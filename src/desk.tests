@@ -1,5 +1,5 @@
 import ./games { ask, new_game, play, shake, square_named }
-import ./geology { Tremor }
+import ./geology { Source, Tremor }
 import ./needles
 
 test "a tremor is recorded by the stations that stood at the time" {
@@ -113,4 +113,21 @@ test "marking the jumps in my traces keeps the source on the map, and earns full
 
   shake(edit state, 4)
   expect readings >= 24 and state.observer("ann").total_points == 5 * readings
+}
+
+// From I5, P7 is 7.28 squares away and P8 is 7.62, so both make a gap of 15 on the paper.
+test "a gap that's off by just its tolerance keeps the source on the map, and is paid" {
+  (place, gap) = each(("P7", 16), ("P8", 14))
+  source = Source { cause: :quake, square: square_named(place), start: 4, strength: 1.0 }
+  var state = new_game()
+  shake(edit state)
+  state.tremors.put(1, Tremor { sources: [source], noise_seed: 1 })
+  expect jumps_seen(state, 1, "I5") == [7, 22]
+
+  _ = play(edit state, "ann", "pick 1 I5 7 {7 + gap} 1")
+  _ = play(edit state, "ann", "publish 1")
+  chart = ask(state, none, "map 1").lines()[1..]
+  expect chart[1 + source.square.row][4 + 2 * source.square.column] == '#'
+  shake(edit state, 4)
+  expect state.observer("ann").total_points == 5
 }
