@@ -42,7 +42,7 @@ pub proof fn an_exact_reading_always_earns_points(ring: Ring, tremor: Tremor, so
   claim reading_points(ring, tremor) > 0
 
   // This is the reason: an exact gap fits the place that shook.
-  waves.careful_reading_keeps_the_source(ring, source.square)
+  waves.a_ring_agrees_with_the_paper(ring, source.square)
 }
 
 pub table Accuracy | points: Int | symbol: Symbol | description: Str {

@@ -11,15 +11,15 @@ pub fn Pick.ring(self, station: Square) -> Ring {
   Ring { station, gap: @arrivals.gap(), tolerance: @tolerance }
 }
 
-// Both marks may even be off, if together they're off by less than the tolerance.
+// Both marks may even be off, if together they're off by no more than the tolerance.
 pub proof fn a_correct_pick_keeps_the_source(pick: Pick, source: Source, station: Square) {
   require seismogram.arrivals(source, station) is some(truth)
     and (pick.arrivals.fast - truth.fast).abs() + (pick.arrivals.slow - truth.slow).abs()
-      < pick.tolerance
+      <= pick.tolerance
 
   claim waves.is_within_tolerance(pick.ring(station), source.square)
 
-  waves.careful_reading_keeps_the_source(pick.ring(station), source.square)
+  waves.a_ring_agrees_with_the_paper(pick.ring(station), source.square)
 }
 
 pub type Stage = blank | picked(Pick) | published(Pick)

@@ -60,10 +60,9 @@ pub fn Ring.fits(self, square: Square) -> Bool {
   shortest * shortest <= 4 * squared_distance(@station, square) <= longest * longest
 }
 
-// Rounding costs less than a second, so a gap that's off by less than the tolerance still fits the
-// place that shook. In particular, an exact one always does.
-pub proof fn careful_reading_keeps_the_source(ring: Ring, source: Square) {
-  require (ring.gap - gap_between_waves(source, ring.station)).abs() < ring.tolerance
-
-  claim ring.fits(source)
+// A ring is true to the paper: it holds a place exactly when a tremor there would have drawn a gap
+// that's within its tolerance.
+pub proof fn a_ring_agrees_with_the_paper(ring: Ring, source: Square) {
+  spec off_by = (ring.gap - gap_between_waves(source, ring.station)).abs()
+  claim ring.fits(source) == (off_by <= ring.tolerance)
 }
