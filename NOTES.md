@@ -17,7 +17,7 @@
    adding a reading never enlarges the area.
 3. When no square fits, I'm told of a conflict, and the readings that it blames really do
    contradict each other.
-4. If I mark both arrivals correctly, my reading never rules out the place that shook.
+4. If my gap is off by no more than my tolerance, my reading never rules out the place that shook.
 5. What I publish is final, and nobody else can publish for me. Each of my stations gives at most
    one reading of a tremor, from where it stood at the time.
 6. Each reading and each predicted square is scored once, and nothing that the server has confirmed
@@ -26,7 +26,8 @@
    picks at all.
 
 ## Other rules
-- Distance runs between the centers of squares. A gap that's exactly at a tolerance's limit fits.
+- Distance runs between the centers of squares. A square's gap is rounded to the nearest second, for
+  the traces, the maps and the scores alike. A gap that's exactly at a tolerance's limit fits.
 - A conflict names a set of readings in which each is needed. It may not be the smallest such set,
   or the only one. Among equally large groups, `agreed` takes the one whose square comes first in
   reading order.

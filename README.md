@@ -66,8 +66,9 @@ They cover calls that return, and take the store's word for what its tables do.
   caption, which group `agreed` takes in a tie, and all of the survey's drawing.
 
 **Picks**
-- If my two marks are together off by less than my tolerance, my reading fits the place that shook.
-  The true gap is twice the distance, to the nearest second.
+- The true gap is twice the distance, to the nearest second. A reading fits a square exactly when
+  its gap is within its tolerance of that square's true gap. So if my two marks are together off by
+  no more than my tolerance, my reading fits the place that shook.
 - Only tested: that the drawn trace jumps in the true seconds. That's read back from the paper at
   every distance on land, averaged over noise, since noise may hide a wave on any one trace.
 

@@ -6,7 +6,7 @@ import ./state { State }
 fn located_game(seed: u64 = 1) -> State {
   var state = new_game()
   shake(edit state, seed: seed)
-  for pick in ["I5 0 7", "N11 0 8", "F16 0 19"] { _ = play(edit state, "ann", "pick 1 {pick} 1") }
+  for pick in ["I5 0 7", "N11 0 8", "F16 0 18"] { _ = play(edit state, "ann", "pick 1 {pick} 1") }
   _ = play(edit state, "ann", "publish 1")
   state
 }
@@ -18,8 +18,8 @@ fn verdict(state: State, line: Str) -> Text {
 test "each reading narrows the map" {
   state = located_game()
   expect verdict(state, "map 1 without ann") == "520 squares fit."
-  expect verdict(state, "map 1 only 1") == "24 squares fit."
-  expect verdict(state, "map 1 only 1 2") == "2 squares fit: L7 K8"
+  expect verdict(state, "map 1 only 1") == "40 squares fit."
+  expect verdict(state, "map 1 only 1 2") == "4 squares fit: L7 K8 L8 J9"
   expect verdict(state, "map") == "1 square fits: K8"
   expect ask(state, none, "map").contains("\n 8    , . . . . . . . . # . ")
 }
@@ -31,8 +31,8 @@ test "contradictory readings are reported, and can be left out" {
   expect ask(state, none, "map 1").lines()[..4] == [
     "Tremor 1, from 4 of 4 readings",
     "CONFLICT: no square fits all of these readings.",
-    "   1  ann: gap 7 +/- 1 s, so 3 to 4 squares from I5",
-    "   4  bob: gap 30 +/- 2 s, so 14 to 16 squares from N11",
+    "   1  ann: gap 7 +/- 1 s, so 2.75 to 4.25 squares from I5",
+    "   4  bob: gap 30 +/- 2 s, so 13.75 to 16.25 squares from N11",
   ]
 
   choice = each("without 4", "without bob", "only ann", "only 1 ann 1", "agreed")
@@ -60,7 +60,7 @@ test "the survey draws pinned tremors, and reports the others" {
   _ = play(edit state, "ann", "publish 2")
   survey = ask(state, none, "survey")
   expect survey.contains("\n 7      , . . . . . . . . 1 . ")
-  expect survey.contains("\n 8    , . . . . . . . . 2 . . ")
+  expect survey.contains("\n 8    , . . . . . . . . 2 1 . ")
   expect survey.ends_with("fewer: 1 2\nToo vague to draw: 3")
 
   _ = play(edit state, "bob", "pick 2 N11 0 30")
@@ -105,7 +105,7 @@ fn distance(a: Str, b: Str) -> F64 {
 }
 
 fn Published.fits(self, square: Str) -> Bool {
-  (2.0 * distance(@station, square) - F64(@gap)).abs() <= F64(@tolerance)
+  ((2.0 * distance(@station, square)).round() - F64(@gap)).abs() <= F64(@tolerance)
 }
 
 fn area_of(readings: [Published]) -> List<Text> {

@@ -47,12 +47,12 @@ test "a pick can be changed until it's published" {
   expect state.board.readings_of(1).is_empty()
 
   expect play(edit state, "ann", "publish 1 I5")
-    == "Published reading 1 of tremor 1: gap 7 +/- 1 s, so 3 to 4 squares from I5."
+    == "Published reading 1 of tremor 1: gap 7 +/- 1 s, so 2.75 to 4.25 squares from I5."
   expect play(edit state, "ann", "pick 1 I5 3 11") fails :already_published(_)
   expect play(edit state, "ann", "publish 1 I5") fails :already_published(_)
   expect play(edit state, "ann", "publish 1 N11") fails :nothing_picked
   expect play(edit state, "ann", "publish 1")
-    == "Published reading 2 of tremor 1: gap 1 +/- 2 s, so 0 to 1.5 squares from F16."
+    == "Published reading 2 of tremor 1: gap 1 +/- 2 s, so 0 to 1.75 squares from F16."
 }
 
 test "nobody picks, publishes or sees another's trace" {

@@ -14,8 +14,10 @@ test "with no readings, every square is a candidate" {
 
 test "two rings leave two places, and a third picks one" {
   rings = [ring("H10", 10), ring("N10", 10), ring("K18", 8)]
-  expect locate(numbered(rings[..2])) == :area([square("K6"), square("K14")])
-  expect locate(numbered(rings)) == :area([square("K14")])
+  north = ["J6", "K6", "L6"].map(name => square(name))
+  south = ["J14", "K14", "L14"].map(name => square(name))
+  expect locate(numbered(rings[..2])) == :area(north + south)
+  expect locate(numbered(rings)) == :area(south)
 }
 
 test "a conflict names only the readings that are needed for it" {

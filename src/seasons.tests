@@ -119,7 +119,7 @@ fn try_a_reading(edit state: State, edit ledger: Ledger, edit rng: Rng) {
 
   if rng.chance(0.2) { return }
   _ = play(edit state, name, "publish {tremor} {station}")
-  is_sound = gaps.any(exact => (exact - F64(gap)).abs() <= F64(tolerance))
+  is_sound = gaps.any(exact => (exact.round() - F64(gap)).abs() <= F64(tolerance))
   ledger.debts.push(Debt { name, points: if is_sound { 6 - tolerance } else { -3 }, tremor })
 }
 

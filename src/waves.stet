@@ -27,27 +27,32 @@ pub fn gap_between_waves(source: Square, station: Square) -> Second {
   (half_seconds + 1) / 2
 }
 
-// The places that could have made a gap at a station.
+// The places that could have made a gap at a station. The paper rounds a gap to the nearest second,
+// so a ring reaches half a second past its tolerance on each side.
 pub data Ring { station: Square, gap: Second, tolerance: Tolerance }
 
 pub Ring is Bytes
 
+// These are in quarters of a square, each of which adds half a second to the gap.
+fn Ring.inner_radius(self) -> Int { max(2 * (@gap - @tolerance) - 1, 0) }
+fn Ring.outer_radius(self) -> Int { 2 * (@gap + @tolerance) + 1 }
+
 pub Ring is Shown {
   fn text(self) -> Text {
-    nearest = F64(max(@gap - @tolerance, 0)) / 2.0
-    farthest = F64(@gap + @tolerance) / 2.0
+    (nearest, farthest) = (F64(@inner_radius()) / 4.0, F64(@outer_radius()) / 4.0)
     "gap {@gap} +/- {@tolerance} s, so {nearest} to {farthest} squares from {@station}"
   }
 }
 
-// A square fits if twice its distance is within the tolerance of the gap, limits included. Both
-// sides are squared, and the distance is worked out apart from the code's.
+// A square fits if twice its distance, to the nearest second, is within the tolerance of the gap,
+// limits included. Both sides are in half seconds and squared, and the distance is worked out apart
+// from the code's.
 pub spec fn is_within_tolerance(ring: Ring, square: Square) -> Bool {
-  across = 2 * (square.column - ring.station.column)
-  down = 2 * (square.row - ring.station.row)
+  across = 4 * (square.column - ring.station.column)
+  down = 4 * (square.row - ring.station.row)
   expected_gap_squared = across * across + down * down
-  shortest = ring.gap - ring.tolerance
-  longest = ring.gap + ring.tolerance
+  shortest = 2 * (ring.gap - ring.tolerance) - 1
+  longest = 2 * (ring.gap + ring.tolerance) + 1
   (shortest <= 0 or shortest * shortest <= expected_gap_squared)
     and expected_gap_squared <= longest * longest
 }
@@ -55,9 +60,8 @@ pub spec fn is_within_tolerance(ring: Ring, square: Square) -> Bool {
 pub fn Ring.fits(self, square: Square) -> Bool {
   claim result == is_within_tolerance(self, square)
 
-  shortest = max(@gap - @tolerance, 0)
-  longest = @gap + @tolerance
-  shortest * shortest <= 4 * squared_distance(@station, square) <= longest * longest
+  (inner, outer) = (@inner_radius(), @outer_radius())
+  inner * inner <= 16 * squared_distance(@station, square) <= outer * outer
 }
 
 // A ring is true to the paper: it holds a place exactly when a tremor there would have drawn a gap

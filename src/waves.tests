@@ -13,7 +13,7 @@ test "a ring agrees with a ruler" (ring: Ring) {
     across = F64(square.column - ring.station.column)
     down = F64(square.row - ring.station.row)
     gap = 2.0 * (across * across + down * down).sqrt()
-    expect ring.fits(square) == ((gap - F64(ring.gap)).abs() <= F64(ring.tolerance))
+    expect ring.fits(square) == ((gap.round() - F64(ring.gap)).abs() <= F64(ring.tolerance))
     expect F64(gap_between_waves(square, ring.station)) == gap.round()
   }
 }

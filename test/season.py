@@ -61,7 +61,7 @@ def published(client, tremor):
 def area(readings):
     return {
         place for place in GRID
-        if all(abs(2 * math.dist(place, square(station)) - int(gap)) <= int(tolerance)
+        if all(abs(round(2 * math.dist(place, square(station))) - int(gap)) <= int(tolerance)
                for _, _, gap, tolerance, station, _ in readings)
     }
 
