@@ -268,3 +268,26 @@ test "the longest line is served, and a longer one closes the connection" {
     expect send("ann", "{longest} ") == "! That line is too long. Goodbye."
   })
 }
+
+test "a join that may have been saved still tells the key" {
+  with_server(() => {
+    set_disk_fault(:slow(10s))
+    _ = write_bytes("ann", "help\njoin ann\n", 100ms)
+    send_sigterm()
+    login = receive("ann").lines().first_where(line => line.starts_with("login ann "))?.trim()
+
+    set_disk_fault(:ok)
+    start([])
+    expect send("later", "join ann") == "! That name is taken."
+    expect send("later", login else "no key was sent") == "Welcome back, ann."
+  })
+}
+
+test "a key isn't held back while the next commands are saved" {
+  with_server(() => {
+    _ = send("ann", "help")
+    set_disk_fault(:slow(1s))
+    lines = "join ann\nplant i5\nplant n11\nplant f16\nlift i5\n"
+    expect write_bytes("ann", lines, 2500ms).bytes().contains("\nlogin ann ")
+  })
+}
