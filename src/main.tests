@@ -1,6 +1,8 @@
 // These tests run the real main on a simulated network, disk and clock.
 import tasks
-import server/scenarios { power_loss, send_sigterm, set_disk_fault, start, wait, write_bytes }
+import server/scenarios {
+  DiskFault, kill, power_loss, send_sigterm, set_disk_fault, start, wait, write_bytes,
+}
 import ./help
 
 with scenarios
@@ -269,12 +271,16 @@ test "the longest line is served, and a longer one closes the connection" {
   })
 }
 
+fn login_in(heard: Str) -> Text? {
+  Text(try heard.lines().first_where(line => line.starts_with("login ann ")))
+}
+
 test "a join that may have been saved still tells the key" {
   with_server(() => {
     set_disk_fault(:slow(10s))
     _ = write_bytes("ann", "help\njoin ann\n", 100ms)
     send_sigterm()
-    login = receive("ann").lines().first_where(line => line.starts_with("login ann "))?.trim()
+    login = login_in(receive("ann"))
 
     set_disk_fault(:ok)
     start([])
@@ -289,5 +295,27 @@ test "a key isn't held back while the next commands are saved" {
     set_disk_fault(:slow(1s))
     lines = "join ann\nplant i5\nplant n11\nplant f16\nlift i5\n"
     expect write_bytes("ann", lines, 2500ms).bytes().contains("\nlogin ann ")
+  })
+}
+
+// A crash while the join itself is being synced is left out, since no reply can come before that.
+test "however a join ends, its name is still free or I've been sent its key" {
+  set_time_limit(120s)
+  sync_time = each(1s, 3s, 10s)
+  fault = each(DiskFault.slow(sync_time), DiskFault.error, DiskFault.error_after(1), DiskFault.full)
+  next_lines = each("", "plant i5\nplant n11\nlift i5\n")
+  is_crash = each(false, true)
+  with_server(() => {
+    _ = send("ann", "help")
+    set_disk_fault(fault, optional: true)
+    pause = if is_crash { sync_time + 500ms } else { 100ms }
+    heard = write_bytes("ann", "join ann\n{next_lines}", pause).bytes().utf8_lossy()
+    if is_crash { kill() } else { send_sigterm() }
+    login = login_in(heard + receive("ann"))
+
+    set_disk_fault(:ok)
+    start([])
+    if send("later", "join ann").starts_with("Welcome") { return }
+    expect send("later", login else "no key was sent") == "Welcome back, ann."
   })
 }
