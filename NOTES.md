@@ -48,5 +48,7 @@
   still.
 - A name has 2 to 16 letters, digits or `_`, and is never freed. A lost key can't be replaced. There's
   room for 2,000 observers, and an address may try to join 30 times an hour.
+- If the server can't tell whether a join was saved, it sends the key with that refusal. A name is
+  lost only if the server or the connection dies between saving it and sending the key.
 - The connection is closed after a wrong key, a first line that isn't a command, a line of over
   1,024 bytes, or an hour without input. Empty lines are ignored.

@@ -51,6 +51,7 @@ pub fn handle_connection(edit connection: listener.Connection) {
     line = connection.read_line_or(max_line_size, next_tremor.key, () => next_tremor.is_due())
       else continue
     if line.trim().is_empty() { continue }
+    connection.flush()  // This command may wait for the disk, and earlier replies mustn't.
     connection.send("{session.reply_to(line)}\n\n")
   }
 }
@@ -112,7 +113,18 @@ fn Session.join(edit self, name: Name) -> Text {
   if @observer is not none { fail Refusal.already_signed_in }
   if not rate.spend(joins, @address, 1) { fail Refusal.too_many_joins }
   key = observers.new_key()
-  database.change(rules.no_caller(), (state, _) => state.join(name, key))
+  database.change(rules.no_caller(), (state, _) => state.join(name, key)) catch error.Error(e) {
+    if e.had_no_effect() { fail e }
+
+    // If it was saved, the name is no use without its key.
+    Log.line("a join may not have been saved: {e}")
+    return """
+      ! The server can't tell whether that was saved. Keep this line, and try it later.
+      If it's refused, join again.
+      login {name} {key}
+      """
+  }
+
   @observer = name
   """
     Welcome, {name}. Look at the island, and plant three stations: island, guide, help
