@@ -20,6 +20,10 @@ class Client:
         self.news = []
         self.read_block()
 
+    def close(self):
+        self.input.close()
+        self.socket.close()
+
     def read_block(self):
         lines = []
         while (line := self.input.readline()) != "\n":
