@@ -1,36 +1,54 @@
 #!/usr/bin/env python3
-"""Takes all the names that it can on the built server, and checks that a newcomer still gets one.
+"""A few addresses take all the names that they can, and newcomers have to get in all the same.
 
 A restart gives each address a new hour's allowance, so it stands in for waiting an hour.
 """
 import itertools
+import os
 
 from client import Client, start_server
 
-NAMES = (f"greedy{number}" for number in itertools.count())
+NAMES = (f"player{number}" for number in itertools.count())
 
 
 def join(address):
     client = Client(address)
     reply = client.ask(f"join {next(NAMES)}")[0]
     client.close()
-    return reply
+    return reply.startswith("Welcome")
 
 
-def take_an_hours_names(address):
-    return sum(join(address).startswith("Welcome") for _ in range(30))
-
-
-def with_server(work):
+def join_for_an_hour(addresses):
+    """Returns how many names they got."""
     server = start_server("1h")
     try:
-        return work()
+        return sum(join(address) for address in addresses for _ in range(30))
     finally:
         server.kill()
         server.wait()
 
 
-while with_server(lambda: take_an_hours_names("127.0.1.1")):
-    pass
-reply = with_server(lambda: join("127.0.2.1"))
-assert reply.startswith("Welcome"), reply
+def take_all_they_can(addresses):
+    taken = 0
+    while more := join_for_an_hour(addresses):
+        taken += more
+    return taken
+
+
+def check(*waves):
+    """Each wave is a number of addresses, which take names side by side."""
+    folder = "-".join(map(str, waves))
+    os.mkdir(folder)
+    os.chdir(folder)
+    taken = [
+        take_all_they_can([f"127.0.{1 + wave}.{1 + i}" for i in range(size)])
+        for wave, size in enumerate(waves)
+    ]
+    assert taken[0] >= 1000, f"a school behind one address needs room too, but {waves} got {taken}"
+    assert join_for_an_hour(["127.0.9.1"]) == 30, f"{waves} took {taken}, and shut a class out"
+    os.chdir("..")
+
+
+check(1)
+check(30)
+check(1, 29)
