@@ -47,7 +47,8 @@
 - Each wait between tremors is within a third of the pace. While the server is down, time stands
   still.
 - A name has 2 to 16 letters, digits or `_`, and is never freed. A lost key can't be replaced. There's
-  room for 2,000 observers, and an address may try to join 30 times an hour.
+  room for 2,000 observers, and an address may try to join 30 times an hour. Once there are 1,000,
+  only an address that has taken fewer than 30 names may join, so each address's count is saved.
 - If the server can't tell whether a join was saved, it sends the key with that refusal. A name is
   lost only if the server or the connection dies between saving it and sending the key.
 - The connection is closed after a wrong key, a first line that isn't a command, a line of over

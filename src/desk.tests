@@ -19,7 +19,7 @@ test "a tremor is recorded by the stations that stood at the time" {
 test "a newcomer has no trace of an earlier tremor" {
   var state = new_game()
   shake(edit state)
-  state.join("cy", "key")
+  state.join("cy", "key", origin: 3)
   _ = play(edit state, "cy", "plant J7")
   expect ask(state, "cy", "trace 1") fails :not_recorded(1)
   expect ask(state, none, "trace 1") fails :not_signed_in

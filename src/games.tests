@@ -11,8 +11,8 @@ import ./waves
 // Ann and Bob have each planted three stations, and nothing has shaken yet.
 pub fn new_game() -> State {
   var state = State.new()
-  state.join("ann", "ann's key")
-  state.join("bob", "bob's key")
+  state.join("ann", "ann's key", origin: 1)
+  state.join("bob", "bob's key", origin: 2)
   for square in ["I5", "N11", "F16"] { _ = play(edit state, "ann", "plant {square}") }
   for square in ["S4", "T17", "N11"] { _ = play(edit state, "bob", "plant {square}") }
   state

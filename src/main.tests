@@ -56,7 +56,7 @@ test "when several ask for a name at once, one gets it" {
   })
 }
 
-test "one address can't take all the names" {
+test "one address can join only 30 times in an hour" {
   with_server(() => {
     for i in 0..30 { expect join("ann{i}").starts_with("login") }
     expect join("bob").starts_with("! Too many observers")

@@ -8,6 +8,7 @@ pub type Refusal =
   | bad_name
   | name_taken
   | island_full
+  | share_taken
   | too_many_joins
   | wrong_key
   | already_signed_in
@@ -41,6 +42,7 @@ pub fn Refusal.message(self) -> Text {
     :bad_name => "A name has 2 to 16 letters, digits or _, and starts with a letter."
     :name_taken => "That name is taken."
     :island_full => "The island has no room for more observers."
+    :share_taken => "The island is filling up, and your address has had its share of names."
     :too_many_joins => "Too many observers have joined from your address. Try in an hour."
     :wrong_key => "That name and key don't match."
     :already_signed_in => "You're signed in already."

@@ -44,7 +44,7 @@ test "long listings are cut short" {
   var state = new_game()
   names = List.filled_by(60, i => "cy{i}")
   for name in names {
-    state.join(name, "key")
+    state.join(name, "key", origin: 3)
     _ = play(edit state, name, "plant I5")
   }
 

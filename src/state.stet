@@ -12,8 +12,18 @@ import ./sheets { Sheet }
 
 pub const max_observers = 2_000
 
+// Names are never freed, so the second half is kept for addresses that have taken only a few.
+const unreserved_names = max_observers / 2
+const fair_share = 30
+
+// Stands for an IPv4 address or an IPv6 /48, and is the same after a restart.
+pub type Origin = u64
+
+pub data Share { names: Int }
+
 pub type State {
   pub observers: store.Table<Name, Observer> = store.Table(),
+  pub shares: store.Table<Origin, Share> = store.Table(),  // These aren't tied to the names.
   pub latest: TremorNumber = 0,
   pub board: Board = Board(),
   pub revealed_faults: List<Square> = [],  // These are the last season's.
@@ -97,9 +107,12 @@ pub fn State.may_publish(self, tremor: TremorNumber, reading: Reading) -> Bool {
 
 pub fn State.new() -> State { State {} }
 
-pub fn State.join(edit self, name: Name, key: Str) {
+pub fn State.join(edit self, name: Name, key: Str, origin: Origin) {
   if @observers.has(name) { fail Refusal.name_taken }
   if @observers.size() >= max_observers { fail Refusal.island_full }
+  taken = @shares.get(origin)?.names else 0
+  if @observers.size() >= unreserved_names and taken >= fair_share { fail Refusal.share_taken }
+  @shares.put(origin, Share { names: taken + 1 })
   @observers.insert(name, Observer(key))
 }
 

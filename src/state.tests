@@ -66,3 +66,15 @@ test "a tremor can't be rewritten, or forgotten early" {
   expect not is_allowed(state => state.tremors.put(1, Tremor { ..state.tremor(1), sources: [] }))
   expect not is_allowed(state => state.tremors.remove(1))
 }
+
+test "the last thousand names go to addresses that have fewer than 30" {
+  var state = State.new()
+  for i in 0..1_000 { state.join("school{i}", "key", origin: 1) }
+  expect state.join("late", "key", origin: 1) fails :share_taken
+
+  for i in 0..30 { state.join("class{i}", "key", origin: 2) }
+  expect state.join("late", "key", origin: 2) fails :share_taken
+
+  for i in 0..970 { state.join("home{i}", "key", origin: u64(3 + i)) }
+  expect state.join("late", "key", origin: 9_999) fails :island_full
+}

@@ -3,6 +3,7 @@
 import cores
 import error
 import net
+import server/account
 import server/listener
 import server/rate
 import server/rules
@@ -13,11 +14,11 @@ import ./news
 import ./observers { Name }
 import ./protocol { Query, Request }
 import ./refusal { Refusal }
-import ./state { database }
+import ./state { database, Origin }
 
 const max_line_size = 1_024
 
-// Names are never freed, so one address mustn't be able to take them all.
+// This only slows an address down. `State.join` keeps it from taking all the names.
 const joins = rate.Rate { name: "joins", n: 30, per: 1h }
 
 pub const options: listener.Options = listener.Options {
@@ -28,14 +29,15 @@ pub const options: listener.Options = listener.Options {
 }
 
 type Session {
-  address: Text,
+  origin: Origin,
   observer: Name? = none,
   has_sent_command: Bool = false,
   is_over: Bool = false,
 }
 
 pub fn handle_connection(edit connection: listener.Connection) {
-  var session = Session { address: "{connection.source()}" }
+  origin = connection.address().map(address => account.source_of(address)) else 0
+  var session = Session { origin }
   connection.send("{help.welcome}\n\n")
   var last_told = database.state().latest
   while not session.is_over {
@@ -111,9 +113,11 @@ fn answer(viewer: Name?, query: Query) -> Text {
 
 fn Session.join(edit self, name: Name) -> Text {
   if @observer is not none { fail Refusal.already_signed_in }
-  if not rate.spend(joins, @address, 1) { fail Refusal.too_many_joins }
+  if not rate.spend(joins, "{@origin}", 1) { fail Refusal.too_many_joins }
   key = observers.new_key()
-  database.change(rules.no_caller(), (state, _) => state.join(name, key)) catch error.Error(e) {
+  database.change(rules.no_caller(), (state, _) => {
+    state.join(name, key, @origin)
+  }) catch error.Error(e) {
     if e.had_no_effect() { fail e }
 
     // If it was saved, the name is no use without its key.
