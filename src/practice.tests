@@ -8,3 +8,8 @@ test "a drill shows the same trace with its answer" (number: Int) {
   late = Arrivals { fast: right.fast, slow: right.slow + 1 }
   expect check_answer(number, late).ends_with("Your gap is off by 1 s.")
 }
+
+// A blast's waves come at 12 and 40, and between them a quake's, at 21 and 29.
+test "pairing the overlapping quake's waves is a right answer too" {
+  expect check_answer(11, Arrivals { fast: 21, slow: 29 }).ends_with("Your gap is exact.")
+}
