@@ -1,3 +1,7 @@
+import ./scoring
+import ./sheets { Pick }
+import ./waves { Tolerance }
+
 test "a drill shows the same trace with its answer" (number: Int) {
   right = drill(number).answer
   question = show(number)
@@ -12,4 +16,15 @@ test "a drill shows the same trace with its answer" (number: Int) {
 // A blast's waves come at 12 and 40, and between them a quake's, at 21 and 29.
 test "pairing the overlapping quake's waves is a right answer too" {
   expect check_answer(11, Arrivals { fast: 21, slow: 29 }).ends_with("Your gap is exact.")
+}
+
+test "a drill judges an answer as the game would" (number: Int, tolerance: Tolerance) {
+  set_time_limit(120s)
+  Drill { tremor, station, .. } = drill(number)
+  for slow in 0..50 by 3 {
+    pick = Pick { arrivals: Arrivals { fast: 0, slow }, tolerance }
+    verdict = check_answer(number, pick.arrivals).lines().last() else panic("no reply")
+    off_by = verdict.words().filter_map(word => word.to_int()).first() else 0
+    expect (off_by <= tolerance) == scoring.is_sound(pick.ring(station), tremor)
+  }
 }
