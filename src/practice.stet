@@ -1,9 +1,10 @@
 // Practice traces, for a newcomer who is waiting for the first tremor. A drill comes from its
 // number alone, on an island with faults of its own, so its answer gives nothing away.
 import random
-import ./geology { Tremor }
+import ./geology { Source, Tremor }
 import ./island { Square }
 import ./seismogram { Arrivals }
+import ./waves
 
 data Drill { tremor: Tremor, station: Square, answer: Arrivals }
 
@@ -26,14 +27,25 @@ pub fn show(number: Int) -> Text {
     """
 }
 
+// As in the game, the overlapping quake's gap is as good an answer as the main one's.
 pub fn check_answer(number: Int, guess: Arrivals) -> Text {
   Drill { tremor, station, answer } = drill(number)
   overlap = if tremor.sources.size > 1 { ", and a weaker quake overlapped it" } else { "" }
-  error = (guess.gap() - answer.gap()).abs()
+  timings = tremor.sources.map(source => describe_waves(source, station))
+  errors = tremor.sources.map(source => {
+    (guess.gap() - waves.gap_between_waves(source.square, station)).abs()
+  })
+
+  error = errors.min() else panic("a tremor has a source")
   """
     That was {tremor.sources[0].cause.description}{overlap}.
     {seismogram.draw(tremor, station, answer)}
-    The waves came at {answer.fast} and {answer.slow}, a gap of {answer.gap()} s.
+    The waves {timings.join("\nThe weaker quake's ")}
     {if error == 0 { "Your gap is exact." } else { "Your gap is off by {error} s." }}
     """
+}
+
+fn describe_waves(source: Source, station: Square) -> Text {
+  (fast, slow) = seismogram.arrival_times(source, station)
+  "came at {fast} and {slow}, a gap of {slow - fast} s."
 }

@@ -15,7 +15,11 @@ test "a drill shows the same trace with its answer" (number: Int) {
 
 // A blast's waves come at 12 and 40, and between them a quake's, at 21 and 29.
 test "pairing the overlapping quake's waves is a right answer too" {
-  expect check_answer(11, Arrivals { fast: 21, slow: 29 }).ends_with("Your gap is exact.")
+  expect check_answer(11, Arrivals { fast: 21, slow: 29 }).lines().last_items(3) == [
+    "The waves came at 12 and 40, a gap of 28 s.",
+    "The weaker quake's came at 21 and 29, a gap of 8 s.",
+    "Your gap is exact.",
+  ]
 }
 
 test "a drill judges an answer as the game would" (number: Int, tolerance: Tolerance) {

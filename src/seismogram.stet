@@ -22,7 +22,7 @@ pub fn arrivals(source: Source, station: Square) -> Arrivals? {
   Arrivals { fast: try Second.of(fast), slow: try Second.of(slow) }
 }
 
-fn arrival_times(source: Source, station: Square) -> (Int, Int) {
+pub fn arrival_times(source: Source, station: Square) -> (Int, Int) {
   fast = source.start + waves.fast_travel_time(source.square, station)
   (fast, fast + waves.gap_between_waves(source.square, station))
 }
