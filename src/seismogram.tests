@@ -16,11 +16,21 @@ test "the needle jumps in the very second that each wave arrives" {
   expect rises == [11, 31]
 }
 
+// A knock that falls on the smaller wave may bring it level.
+fn expect_larger_wave(cause: Cause, seed: u64, larger: Second, smaller: Second) {
+  swings = record(tremor(cause, seed), station)
+  is_knocked = record(Tremor { sources: [], noise_seed: seed }, station)[smaller].up > 1
+  lead = swings[larger].up - swings[smaller].up
+  expect lead > 0 or (lead == 0 and is_knocked)
+}
+
 test "on bedrock, a quake's slow wave is the larger, and a blast's fast wave is" (seed: u64) {
-  quake = record(tremor(:quake, seed), station)
-  blast = record(tremor(:blast, seed), station)
-  expect quake[31].up > quake[11].up
-  expect blast[11].up > blast[31].up
+  expect_larger_wave(:quake, seed, larger: 31, smaller: 11)
+  expect_larger_wave(:blast, seed, larger: 11, smaller: 31)
+}
+
+test "a knock on a blast's slow wave doesn't make it the larger" {
+  expect_larger_wave(:blast, 10253802529900240657, larger: 11, smaller: 31)
 }
 
 test "the marks stand under their seconds, on paper that fits a terminal" {
