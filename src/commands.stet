@@ -10,6 +10,7 @@ import ./predictions
 import ./protocol { Action, Query }
 import ./refusal { Refusal }
 import ./reports
+import ./sheets { Trace }
 import ./state { State }
 import ./stations
 
@@ -58,6 +59,12 @@ pub fn perform(edit state: State, name: Name, action: Action) -> Text {
     if key.1 != name {
       identical(state.sheets.row(key), (old state).sheets.row(key))
     }
+  }
+
+  // A pick is saved as it was typed.
+  claim if succeeds and action is :pick(tremor, station, pick) {
+    state.sheets.row((tremor, name)) is some(sheet)
+      and sheet.traces.has(Trace { station, stage: :picked(pick) })
   }
 
   match action {

@@ -16,6 +16,15 @@ pub fn tremble(edit state: State, edit rng: Rng) {
     points_of(state, name) == points_of(old state, name) + due(old state, name)
   }
 
+  // A prediction is emptied as it's paid, so it can't be paid again, and is otherwise left alone.
+  claim every name: Name {
+    if old state.latest > 0 and old state.latest % 20 == 0 {
+      has_no_prediction(state, name)
+    } else {
+      identical(state.observers.row(name)?.prediction, (old state).observers.row(name)?.prediction)
+    }
+  }
+
   next = state.latest + 1
   close_all(edit state, calendar.closed_between(state.latest, next))
   if calendar.tremors_left_in_season(state.latest) == 0 { end_season(edit state) }
@@ -30,6 +39,10 @@ pub fn tremble(edit state: State, edit rng: Rng) {
   }
 
   if next > calendar.kept_tremors { forget(edit state, next - calendar.kept_tremors) }
+}
+
+spec fn has_no_prediction(state: State, name: Name) -> Bool {
+  state.observers.row(name) is not some(observer) or observer.prediction.is_empty()
 }
 
 spec fn keeps_keys(state: State, before: State) -> Bool {
@@ -92,6 +105,7 @@ fn end_season(edit state: State) {
   claim keeps_keys(state, old state)
   claim every name: Name {
     points_of(state, name) == points_of(old state, name) + predicted(old state, name)
+      and has_no_prediction(state, name)
   }
 
   faults = state.faults
@@ -101,6 +115,7 @@ fn end_season(edit state: State) {
     invariant every each: Name {
       if names[..done].has(each) {
         points_of(state, each) == points_of(old state, each) + predicted(old state, each)
+          and has_no_prediction(state, each)
       } else {
         identical(state.observers.row(each), (old state).observers.row(each))
       }
