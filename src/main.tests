@@ -319,3 +319,15 @@ test "however a join ends, its name is still free or I've been sent its key" {
     expect send("later", login else "no key was sent") == "Welcome back, ann."
   })
 }
+
+test "a player may be silent for an hour, or take two minutes over a line" {
+  (sent, limit) = each(("", 1h), ("sta", 2m))
+  scenarios.run(main, settings: ["--listen", "127.0.0.1:8090", "--pace", "24h"], () => {
+    _ = join("ann")
+    _ = write_bytes("ann", sent, 1s)
+    wait(limit - 10s)
+    expect receive("ann") == ""
+    wait(20s)
+    expect receive("ann") == "! You've been quiet for a long time. Goodbye.\n\n"
+  })
+}

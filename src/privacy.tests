@@ -117,3 +117,20 @@ test "my traces are the same wherever others have planted" {
   expect traces.lines().filter_map(line => line.strip_prefix("Tremor 1 at ")?.cut(',').0)
     == ["S4", "T17", "N11"]
 }
+
+// The proofs let these two replies depend on the tremor's sources in any way.
+test "only the ink of my traces depends on what shook" (seed: u64) {
+  var a = new_game(), b = new_game()
+  shake(edit a)
+  shake(edit b, seed: seed)
+  for line in ["trace 1", "pick 1 N11 3 9", "trace 1", "publish 1", "trace 1"] {
+    expect without_ink(told(edit a, "bob", line)) == without_ink(told(edit b, "bob", line))
+  }
+}
+
+fn without_ink(reply: Str) -> List<Text> {
+  reply.lines().map(line => {
+    is_ink = line.starts_with(":") and line.bytes[1..].all(byte => " .'|-".has(byte))
+    Text(if is_ink { ":" } else { line })
+  })
+}
