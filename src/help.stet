@@ -16,6 +16,7 @@ pub const guide = """
   3. PICK the seconds in which they begin: pick 1 I5 12 27. The gap is 2 seconds
      for each square of distance, so a gap of 15 means 7.5 squares away. You may
      add a tolerance, from 1 to 5 seconds, for how far off your gap could be.
+     It's 2 if you leave it out.
   4. PUBLISH your picks: publish 1. A tremor closes when four newer ones have
      come, or the season ends. A reading that fits the source then earns 6
      points less its tolerance, and one that misses costs 3.
