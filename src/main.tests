@@ -178,17 +178,29 @@ test "a pick is published once, though two connections ask at once" {
   })
 }
 
+fn expect_both_readings_or_neither(login: Str, reply: Str) {
+  wait(30s)  // A save may outlast its connection, and mustn't land between the two looks below.
+  _ = send("later", login)
+  map = send("later", "map 1")
+  was_saved = map.starts_with("Tremor 1, from 2 of 2")
+  expect was_saved or (map.starts_with("Tremor 1, from 0 of 0") and not reply.contains("Published"))
+  expect send("later", "trace 1").count("Published") == if was_saved { 2 } else { 0 }
+}
+
 test "whatever fails, readings are published whole or not at all, and confirmed ones are kept" {
   with_server(() => {
     login = ann_picks()
-    reply = simulate(() => send("ann", "publish 1"))
+    expect_both_readings_or_neither(login, simulate(() => send("ann", "publish 1")))
+  })
+}
 
-    _ = send("later", login)
-    map = send("later", "map 1")
-    was_saved = map.starts_with("Tremor 1, from 2 of 2")
-    expect was_saved
-      or (map.starts_with("Tremor 1, from 0 of 0") and not reply.contains("Published"))
-    expect send("later", "trace 1").count("Published") == if was_saved { 2 } else { 0 }
+test "readings are published whole, though the connection drops during a slow save" {
+  with_server(() => {
+    login = ann_picks()
+    set_disk_fault(:slow(200ms))
+    reply = write_bytes("ann", "publish 1\n", 10ms).bytes().utf8_lossy()
+    scenarios.close("ann")
+    expect_both_readings_or_neither(login, reply)
   })
 }
 
