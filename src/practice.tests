@@ -3,14 +3,23 @@ import ./sheets { Pick }
 import ./waves { Tolerance }
 
 test "a drill shows the same trace with its answer" (number: Int) {
-  right = drill(number).answer
+  Drill { tremor, station, answer: right } = drill(number)
   question = show(number)
   answer = check_answer(number, right)
   expect answer.ends_with("Your gap is exact.")
   expect question.lines()[1..14] == answer.lines()[1..14]
 
   late = Arrivals { fast: right.fast, slow: right.slow + 1 }
-  expect check_answer(number, late).ends_with("Your gap is off by 1 s.")
+  other_gaps = tremor.sources[1..].map(source => waves.gap_between_waves(source.square, station))
+  verdict = if other_gaps.has(late.gap()) { "exact" } else { "off by 1 s" }
+  expect check_answer(number, late).ends_with("Your gap is {verdict}.")
+}
+
+test "two quakes' gaps may be a second apart, and then both are exact" {
+  right = drill(-13).answer
+  for slow in [right.slow, right.slow + 1] {
+    expect check_answer(-13, Arrivals { fast: right.fast, slow }).ends_with("Your gap is exact.")
+  }
 }
 
 // A blast's waves come at 12 and 40, and between them a quake's, at 21 and 29.
