@@ -9,6 +9,14 @@
   one can be left out of a map.
 - **`agreed` chooses afresh each time,** so a new reading can change which group is largest, and the
   area can then move or grow. Rule 2 is about a given choice, and every other choice keeps to it.
+  Two readings that contradict each other are enough, and the map doesn't say which it left out.
+  Should `agreed` report a tie as a conflict, or go?
+- **Should unused names be freed?** We never free one, so some 35 addresses could still fill the
+  island for good. Freeing them would let a name pass to someone else.
+- **Should a blast one square away show two jumps?** Its fast wave hides the slow one, so it reads
+  as a gap of 0 and not 2. We count that as a blast confusing matters.
+- **Should a blind prediction pay?** Faults favor the island's middle, so the best 40 squares earn
+  about 16 points a season with no readings at all. The faults themselves are worth about 250.
 
 ## Rules that must always hold
 1. The public map comes from published readings alone. My private picks and the hidden truth never
@@ -36,20 +44,24 @@
 - A survey draws only tremors that are pinned to 12 squares or fewer, and lists the others.
 - Stations are public, stand on land, and stay from one season to the next. Different observers may
   share a square, and then see the same trace.
-- One square from a blast, the slow wave makes no jump of its own, since the fast one is still large.
+- An overlapping quake's waves may come before the main ones, and its slow wave may, rarely, come
+  after the paper has run out.
 - A tremor's traces and unpublished picks go when it closes. Its readings and its map stay for 40
   tremors. A season ends as the next one's first tremor comes.
 - A reading is sound if it fits the main source or an overlapping quake. Its judgment is public once
-  the tremor closes, and maps take no notice of it.
+  the tremor closes, and maps take no notice of it. A practice drill accepts either gap too.
 - A prediction covers at most 40 squares, all on land, and a line that would break that is refused
   whole. A square that touches a fault at a corner is beside it.
 - Scores can go below zero. The highest above zero wins the season, and equal scores share it.
 - Each wait between tremors is within a third of the pace. While the server is down, time stands
   still.
-- A name has 2 to 16 letters, digits or `_`, and is never freed. A lost key can't be replaced. There's
-  room for 2,000 observers, and an address may try to join 30 times an hour. Once there are 1,000,
-  only an address that has taken fewer than 30 names may join, so each address's count is saved.
+- A name has 2 to 16 letters, digits or `_`, begins with a letter, and is never freed. A lost key
+  can't be replaced.
+- There's room for 2,000 observers, and an address may try to join 30 times an hour. Once there are
+  1,000, only an address that has taken fewer than 30 names may join, so each address's count is
+  saved. Players behind one proxy count as one address.
 - If the server can't tell whether a join was saved, it sends the key with that refusal. A name is
   lost only if the server or the connection dies between saving it and sending the key.
 - The connection is closed after a wrong key, a first line that isn't a command, a line of over
-  1,024 bytes, or an hour without input. Empty lines are ignored.
+  1,024 bytes or one that takes two minutes to arrive, or an hour without input. Empty lines are
+  ignored.

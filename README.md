@@ -69,6 +69,7 @@ They cover calls that return, and take the store's word for what its tables do.
 - The true gap is twice the distance, to the nearest second. A reading fits a square exactly when
   its gap is within its tolerance of that square's true gap. So if my two marks are together off by
   no more than my tolerance, my reading fits the place that shook.
+- `pick` saves the marks and the tolerance that I gave.
 - Only tested: that the drawn trace jumps in the true seconds. That's read back from the paper at
   every distance on land, averaged over noise, since noise may hide a wave on any one trace.
 
@@ -77,7 +78,8 @@ They cover calls that return, and take the store's word for what its tables do.
   that it closes, and at a season's end for my prediction, which is then emptied. Each tremor closes
   once, and no other change moves that score.
 - A season's winners are exactly those who finished it on the highest score above zero.
-- Only tested, against a plain ledger: the season's score, and the scores that are shown.
+- Only tested, against a plain ledger: the season's score, and the scores that are shown. The line
+  that names the winners is only tested too.
 
 **Every change** keeps these rules, which are also checked before it's saved:
 - A reading is its observer's own pick of an open tremor, and stays as it is until that's forgotten.
@@ -91,19 +93,20 @@ change, and isn't proved.
 
 **Secrets**
 - No reply, refusal or news depends on this season's faults, on an open tremor's sources, or on
-  another observer's picks or prediction. The one exception is that `trace` and `pick` draw my own
-  traces of the tremor that I name. Picking or predicting changes nothing that anyone else is told,
-  until the prediction is scored.
+  another observer's picks or prediction. The one exception is that `trace` and `pick` may depend on
+  the tremor that I name, if I recorded it. Picking or predicting changes nothing that anyone else
+  is told, until the prediction is scored.
 - The proofs treat a closed tremor's sources as public. That only its judgments are shown is tested.
-- Only tested: that my traces are those of my own stations, that the next tremor copies no secret
-  into view, and that a connection is answered as the observer who signed in.
+- Only tested: that those two replies show nothing of the sources but my own stations' traces, that
+  the next tremor copies no secret into view, and that a connection is answered as the observer who
+  signed in.
 - Nothing checks how long a reply takes. Faults and noise come from a fast generator with a random
   64-bit seed, which isn't a cryptographic one.
 
 The rest is only tested. That includes parsing, signing in, that a valid action is accepted, and
 that confirmed commands survive a crash. test/season.py has two bots play a season on the built
-server. slow/crowd.py plays one with 2,000 observers, in which the server took 140 MB, and 0.2 s for
-its slowest query.
+server, and test/names.py checks that 30 addresses can't take all the names. slow/crowd.py plays a
+season with 2,000 observers, in which the server took 140 MB, and 0.2 s for its slowest query.
 
 ## The code
 

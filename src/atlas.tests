@@ -1,5 +1,5 @@
 import random { Rng }
-import ./games { ask, new_game, play, shake }
+import ./games { ask, new_game, play, publish_gap, shake }
 import ./state { State }
 
 // Ann's three readings of tremor 1 meet at K8.
@@ -229,4 +229,16 @@ fn tremors_after(label: Str, survey: Str) -> List<Int> {
 
 fn tremors_where(areas: [List<Text>], has_size: fn(Int) -> Bool) -> List<Int> {
   List.filled_by(areas.size, i => i + 1).filter(tremor => has_size(areas[tremor - 1].size))
+}
+
+// NOTES.md puts this to the owner.
+test "a new reading can enlarge the agreed map, where the whole map reports a conflict" {
+  var state = new_game()
+  shake(edit state)
+  publish_gap(edit state, "ann", "F16", 2, tolerance: 1)
+  expect verdict(state, "map 1 agreed") == "8 squares fit: E15 F15 G15 E16 G16 E17 F17 G17"
+
+  publish_gap(edit state, "bob", "S4", 2, tolerance: 3)
+  expect verdict(state, "map 1 agreed") == "21 squares fit."
+  expect ask(state, none, "map 1").lines()[1].starts_with("CONFLICT")
 }
