@@ -90,6 +90,63 @@ test "the survey marks a square that ten or more tremors fit with a plus" {
   expect symbol_at(ask(state, none, "survey"), "K8") == '+'
 }
 
+// Tremor 1 has a reading for each station, gap and tolerance, each by an observer of its own.
+fn game_with(readings: [(Text, Int, Int)]) -> State {
+  var state = State.new()
+  for at, (station, _, _) in readings {
+    state.join("player{at}", "a key", origin: 1)
+    _ = play(edit state, "player{at}", "plant {station}")
+  }
+
+  shake(edit state)
+  for at, (station, gap, tolerance) in readings {
+    publish_gap(edit state, "player{at}", station, gap, tolerance)
+  }
+
+  state
+}
+
+test "a reading that ties with another is a conflict, and doesn't enlarge the agreed map" {
+  before = game_with([("F16", 2, 1)])
+  expect verdict(before, "map 1 agreed") == "8 squares fit: E15 F15 G15 E16 G16 E17 F17 G17"
+
+  after = game_with([("F16", 2, 1), ("S4", 2, 3)])
+  expect ask(after, none, "map 1").lines()[1].starts_with("CONFLICT")
+  expect ask(after, none, "map 1 agreed").lines() == [
+    "Tremor 1, from 2 of 2 readings",
+    "CONFLICT: 2 groups of readings agree equally well.",
+    "At R2 (21 squares): 2",
+    "At E15 (8 squares): 1",
+    "See one with: map 1 only NUMBERS",
+  ]
+}
+
+test "groups that share a reading can tie" {
+  state = game_with([("I5", 7, 1), ("N11", 8, 1), ("G17", 12, 1)])
+  expect ask(state, none, "map 1 agreed") == """
+    Tremor 1, from 3 of 3 readings
+    CONFLICT: 2 groups of readings agree equally well.
+    At L7 (4 squares): 1 2
+    At J11 (6 squares): 2 3
+    See one with: map 1 only NUMBERS
+    """
+
+  expect verdict(state, "map 1 only 2 3") == "6 squares fit: J11 J12 K13 L14 L15 M15"
+}
+
+test "the survey doesn't draw a tied tremor" {
+  state = game_with([("I5", 7, 1), ("N11", 8, 1), ("G17", 12, 1)])
+  survey = ask(state, none, "survey agreed")
+  expect not grid.any(square => symbol_at(survey, square).is_digit())
+  expect survey.ends_with("\nCONFLICT, so not drawn: 1. Try: map 1 agreed")
+  expect verdict(state, "survey") == "CONFLICT, so not drawn: 1. Try: survey agreed"
+}
+
+test "one group in two patches is no tie" {
+  state = game_with([("I5", 14, 1), ("N11", 14, 1)])
+  expect verdict(state, "map 1 agreed") == "4 squares fit: P4 P5 G11 G12"
+}
+
 // What follows is a plain model of the maps, with a ruler for the distances. It shares no code with
 // the server, and knows a square only by its name.
 data Published { number: Int, by: Text, station: Text, gap: Int, tolerance: Int }
@@ -229,16 +286,4 @@ fn tremors_after(label: Str, survey: Str) -> List<Int> {
 
 fn tremors_where(areas: [List<Text>], has_size: fn(Int) -> Bool) -> List<Int> {
   List.filled_by(areas.size, i => i + 1).filter(tremor => has_size(areas[tremor - 1].size))
-}
-
-// NOTES.md puts this to the owner.
-test "a new reading can enlarge the agreed map, where the whole map reports a conflict" {
-  var state = new_game()
-  shake(edit state)
-  publish_gap(edit state, "ann", "F16", 2, tolerance: 1)
-  expect verdict(state, "map 1 agreed") == "8 squares fit: E15 F15 G15 E16 G16 E17 F17 G17"
-
-  publish_gap(edit state, "bob", "S4", 2, tolerance: 3)
-  expect verdict(state, "map 1 agreed") == "21 squares fit."
-  expect ask(state, none, "map 1").lines()[1].starts_with("CONFLICT")
 }
