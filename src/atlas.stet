@@ -16,6 +16,10 @@ spec fn charts_the_area(lines: [[u8]], readings: [Reading]) -> Bool {
   }
 }
 
+pub spec fn reports_a_conflict(text: [u8]) -> Bool {
+  text.cut('\n').1 is some(body) and body.starts_with("CONFLICT")
+}
+
 // Under its heading, a map reports a conflict if no square fits, and otherwise charts those that
 // do.
 pub spec fn is_a_map_of(text: [u8], chosen: [Reading]) -> Bool {
@@ -27,6 +31,9 @@ pub spec fn is_a_map_of(text: [u8], chosen: [Reading]) -> Bool {
 pub fn show_map(board: Board, tremor: TremorNumber, choice: Choice) -> Text {
   claim fails == choice.has_a_stray_selector(board.readings_of(tremor))
   claim if succeeds { is_a_map_of(result, choice.apply(board.readings_of(tremor))) }
+  claim if succeeds and choice is :agreed {
+    reports_a_conflict(result) == locate.is_tied(board.readings_of(tremor))
+  }
 
   published = board.readings_of(tremor)
   choice.check_selectors(published)

@@ -169,19 +169,25 @@ fn area_of(readings: [Published]) -> List<Text> {
   grid.filter(square => readings.all(reading => reading.fits(square)))
 }
 
-fn chosen_by(choice: Str, readings: [Published]) -> List<Published> {
+// These come in the order of their first squares.
+fn largest_groups(readings: [Published]) -> List<List<Published>> {
+  var groups = List<List<Published>>()
+  for square in grid {
+    groups.push_unique(readings.filter(reading => reading.fits(square)))
+  }
+
+  groups.filter(group => groups.all(other => other.size <= group.size))
+}
+
+// This is none for a tie.
+fn chosen_by(choice: Str, readings: [Published]) -> List<Published>? {
   words = choice.words().list()
   match words.first() else "" {
     "only" => readings.filter(it => words.has(it.by) or words.has("{it.number}"))
     "without" => readings.filter(it => not words.has(it.by) and not words.has("{it.number}"))
     "agreed" => {
-      var best = List<Published>()
-      for square in grid {
-        group = readings.filter(reading => reading.fits(square))
-        if group.size > best.size { best = group }
-      }
-
-      best
+      [group] = largest_groups(readings) else return none
+      group
     }
     else => copy readings
   }
@@ -231,9 +237,13 @@ test "a map agrees with a ruler, and a conflict blames readings that contradict"
   _ = publish_some(edit state, edit rng)  // Another tremor's readings mustn't get in.
 
   for choice in some_choices(readings, edit rng) {
-    chosen = chosen_by(choice, readings)
-    area = area_of(chosen)
     map = ask(state, none, "map 1 {choice}")
+    chosen = chosen_by(choice, readings) else {
+      expect map == report_of_tie(1, readings)
+      continue
+    }
+
+    area = area_of(chosen)
     expect map.starts_with("Tremor 1, from {chosen.size} of {readings.size} reading")
     if area.is_empty() {
       lines = map.lines()
@@ -249,12 +259,48 @@ test "a map agrees with a ruler, and a conflict blames readings that contradict"
   }
 }
 
+fn report_of_tie(tremor: Int, readings: [Published]) -> Text {
+  groups = largest_groups(readings)
+  var report = "Tremor {tremor}, from {readings.size} of {readings.size} readings\n"
+  report.add("CONFLICT: {groups.size} groups of readings agree equally well.\n")
+  for group in groups.first_items(5) {
+    area = area_of(group)
+    size = if area.size == 1 { "1 square" } else { "{area.size} squares" }
+    report.add("At {area[0]} ({size}): {group.map(it => "{it.number}").join(" ")}\n")
+  }
+
+  if groups.size > 5 { report.add("and {groups.size - 5} more\n") }
+  report + "See one with: map {tremor} only NUMBERS"
+}
+
 // The chosen reading that this line of a conflict describes.
 fn reading_in(line: Str, chosen: [Published]) -> Published {
   chosen.first_where(it => {
     line.trim().starts_with("{it.number}  {it.by}: gap {it.gap} +/- {it.tolerance} s")
       and line.ends_with(" from {it.station}")
   }) else panic("a conflict blames a reading that wasn't chosen")
+}
+
+// These rings are thin and unrelated, so they often tie, in many groups and in several patches.
+test "as wild readings come in, agreed reports each tie, and its area never grows" (seed: u64) {
+  set_time_limit(120s)
+  var rng = random.new(seed), readings = List<Published>(), area_before: List<Text>? = copy grid
+  for number in 1..=8 {
+    station = "{Char(u8(rng.between(70, 85)))}{rng.between(5, 14)}"  // F5 to U14 is all land.
+    gap = rng.below(if seed % 2 == 0 { 4 } else { 40 })
+    readings.push(Published { number, by: "", station, gap, tolerance: 1 })
+    state = game_with(readings.map(it => (it.station, it.gap, it.tolerance)))
+    map = ask(state, none, "map 1 agreed")
+    if chosen_by("agreed", readings) is some(chosen) {
+      area = grid.filter(square => symbol_at(map, square) == '#')
+      expect area == area_of(chosen)
+      if area_before is some(squares) { expect area.all(square => squares.has(square)) }
+      area_before = area
+    } else {
+      expect map == report_of_tie(1, readings)
+      area_before = none
+    }
+  }
 }
 
 test "a survey agrees with a ruler" (seed: u64) {
@@ -266,7 +312,7 @@ test "a survey agrees with a ruler" (seed: u64) {
   }
 
   for choice in some_choices(season.flat_map(readings => copy readings), edit rng) {
-    areas = season.map(readings => area_of(chosen_by(choice, readings)))
+    areas = season.map(readings => chosen_by(choice, readings).map(it => area_of(it)) else [])
     survey = ask(state, none, "survey {choice}")
     for square in grid {
       count = areas.count(area => area.size <= 12 and area.has(square))
@@ -275,7 +321,12 @@ test "a survey agrees with a ruler" (seed: u64) {
 
     expect tremors_after("Pinned", survey) == tremors_where(areas, size => 1 <= size <= 12)
     expect tremors_after("Too vague", survey) == tremors_where(areas, size => size > 12)
-    expect tremors_after("CONFLICT", survey) == tremors_where(areas, size => size == 0)
+    conflicting = tremors_where(areas, size => size == 0)
+    expect tremors_after("CONFLICT", survey) == conflicting
+    if conflicting.first() is some(first) {
+      hint = if choice == "agreed" { "map {first} agreed" } else { "survey agreed" }
+      expect survey.ends_with(". Try: {hint}")
+    }
   }
 }
 

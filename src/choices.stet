@@ -54,7 +54,7 @@ pub fn Choice.apply(self, published: [Reading]) -> List<Reading> {
 }
 
 // Asking for the same map again, once more has been published, never shows a new square. Only
-// `agreed` is let off, since it chooses afresh.
+// `agreed` is let off, since it chooses afresh, and it has the next rule instead.
 pub proof fn publishing_never_enlarges_a_map(
   choice: Choice,
   earlier: [Reading],
@@ -66,6 +66,21 @@ pub proof fn publishing_never_enlarges_a_map(
 
   claim if locate.locate(choice.apply(later)).includes(at) {
     locate.locate(choice.apply(earlier)).includes(at)
+  }
+}
+
+// If `agreed` has an area both before and after one more reading, it gains no square.
+pub proof fn a_reading_never_enlarges_the_agreed_map(
+  earlier: [Reading],
+  new: Reading,
+  later: [Reading],
+  at: Square,
+) {
+  require later == earlier + [new]
+
+  spec before = locate.locate(Choice.agreed.apply(earlier))
+  claim if before is :area(_) and locate.locate(Choice.agreed.apply(later)).includes(at) {
+    before.includes(at)
   }
 }
 

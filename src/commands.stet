@@ -4,6 +4,7 @@ import ./atlas
 import ./calendar { TremorNumber }
 import ./desk
 import ./help
+import ./locate
 import ./observers { Name }
 import ./practice
 import ./predictions
@@ -19,6 +20,12 @@ pub fn answer(state: State, viewer: Name?, query: Query) -> Text {
   // Whoever asks, a map shows the readings that they chose from those on the board.
   claim if succeeds and query is :map(named, choice) {
     atlas.is_a_map_of(result, choice.apply(state.board.readings_of(named else state.latest)))
+  }
+
+  // `agreed` never picks between equally large groups.
+  claim if succeeds and query is :map(named, :agreed) {
+    atlas.reports_a_conflict(result)
+      == locate.is_tied(state.board.readings_of(named else state.latest))
   }
 
   claim if query is :map(named, choice) {

@@ -102,6 +102,21 @@ pub spec fn readings_that_fit(readings: [Reading], square: Square) -> [Reading] 
   readings.filter(reading => is_within_tolerance(reading.ring, square))
 }
 
+pub spec fn fits_the_most(readings: [Reading], square: Square) -> Bool {
+  every other: Square {
+    readings_that_fit(readings, other).size <= readings_that_fit(readings, square).size
+  }
+}
+
+// There's more than one largest group. Squares that fit the very same readings share a group.
+pub spec fn is_tied(readings: [Reading]) -> Bool {
+  any a: Square, b: Square {
+    fits_the_most(readings, a)
+      and fits_the_most(readings, b)
+      and readings_that_fit(readings, a) != readings_that_fit(readings, b)
+  }
+}
+
 // The group is all the readings that fit some square, and no other square fits more.
 pub spec fn is_largest_agreement(group: [Reading], readings: [Reading]) -> Bool {
   (any square: Square { group == readings_that_fit(readings, square) })
