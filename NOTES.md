@@ -7,10 +7,6 @@
   doesn't use its knowledge that the faults lie under land.
 - **Can a published reading be taken back?** We say no, since that would enlarge the area. A bad
   one can be left out of a map.
-- **`agreed` chooses afresh each time,** so a new reading can change which group is largest, and the
-  area can then move or grow. Rule 2 is about a given choice, and every other choice keeps to it.
-  Two readings that contradict each other are enough, and the map doesn't say which it left out.
-  Should `agreed` report a tie as a conflict, or go?
 - **Should unused names be freed?** We never free one, so some 35 addresses could still fill the
   island for good. Freeing them would let a name pass to someone else.
 - **Should a blast one square away show two jumps?** Its fast wave hides the slow one, so it reads
@@ -32,16 +28,29 @@
    is lost in a crash.
 7. Nobody is shown the faults before the season ends, or my traces, my prediction or my unpublished
    picks at all.
+8. `agreed` never picks between equally large groups: it reports a conflict exactly when there's
+   more than one largest group.
+9. If `agreed` draws an area both before and after one more reading, the new area has no square that
+   the old one lacked.
 
 ## Other rules
 - Distance runs between the centers of squares. A square's gap is rounded to the nearest second, for
   the traces, the maps and the scores alike. A gap that's exactly at a tolerance's limit fits.
 - A conflict names a set of readings in which each is needed. It may not be the smallest such set,
-  or the only one. Among equally large groups, `agreed` takes the one whose square comes first in
-  reading order.
+  or the only one.
+- A group is all the readings of a tremor that fit some one square. Squares that fit the very same
+  readings share one group, however far apart they lie. If no reading fits any square, the one group
+  is empty, and its area is the whole grid.
+- `agreed` chooses afresh each time, so after a tie, a further reading may settle it either way. One
+  `publish` can add three readings, and so pass through a tie to another area.
+- A tie has no chart, and its heading counts all the readings. Each largest group has a line with
+  its first square in reading order, the size of its area and its readings. The lines come in the
+  order of those squares, and stop at five with a count of the rest.
+- A group's reading numbers are listed rising, and stop at 50 with a count of the rest.
 - A name or number in a choice has to match a reading, or the map is refused. In a survey, a number
   stands for that reading of each tremor.
 - A survey draws only tremors that are pinned to 12 squares or fewer, and lists the others.
+  `survey agreed` lists a tied tremor as a conflict, and suggests the map of the first one.
 - Stations are public, stand on land, and stay from one season to the next. Different observers may
   share a square, and then see the same trace.
 - An overlapping quake's waves may come before the main ones, and its slow wave may, rarely, come

@@ -9,6 +9,9 @@ import ./locate { Reading }
 // An area of up to this many squares counts as pinned down.
 const max_pinned_area = 12
 
+const max_listed_groups = 5
+const max_listed_readings = 50
+
 // The text has a chart, with a # on each square that fits every reading and on no other.
 spec fn charts_the_area(lines: [[u8]], readings: [Reading]) -> Bool {
   every square: Square {
@@ -20,9 +23,10 @@ pub spec fn reports_a_conflict(text: [u8]) -> Bool {
   text.cut('\n').1 is some(body) and body.starts_with("CONFLICT")
 }
 
-// Under its heading, a map reports a conflict if no square fits, and otherwise charts those that
-// do.
-pub spec fn is_a_map_of(text: [u8], chosen: [Reading]) -> Bool {
+// Under its heading, a map reports a conflict if no readings could be chosen or no square fits
+// them, and otherwise charts the squares that do.
+pub spec fn is_a_map_of(text: [u8], outcome: List<Reading>?) -> Bool {
+  chosen = outcome else return reports_a_conflict(text)
   text.cut('\n').1 is some(body)
     and body.starts_with("CONFLICT") == locate.is_contradictory(chosen)
     and (locate.is_contradictory(chosen) or charts_the_area(body.parts('\n'), chosen))
@@ -38,12 +42,17 @@ pub fn show_map(board: Board, tremor: TremorNumber, choice: Choice) -> Text {
   published = board.readings_of(tremor)
   choice.check_selectors(published)
   chosen = choice.apply(published)
-  heading =
-    "Tremor {tremor}, from {chosen.size} of {published.size.with_noun("reading", "readings")}"
+    else return "{heading_for(tremor, published, published)}\n{report_tie(tremor, published)}"
+
+  heading = heading_for(tremor, chosen, published)
   match locate.locate(chosen) {
     :area(squares) => "{heading}\n{draw_area(squares, chosen)}"
     :conflict(blamed) => "{heading}\n{report_conflict(tremor, blamed)}"
   }
+}
+
+fn heading_for(tremor: TremorNumber, used: [Reading], published: [Reading]) -> Text {
+  "Tremor {tremor}, from {used.size} of {published.size.with_noun("reading", "readings")}"
 }
 
 fn draw_area(squares: [Square], chosen: [Reading]) -> Text {
@@ -82,6 +91,29 @@ fn report_conflict(tremor: TremorNumber, blamed: [Reading]) -> Text {
     """
 }
 
+fn report_tie(tremor: TremorNumber, published: [Reading]) -> Text {
+  claim result.starts_with("CONFLICT")
+
+  areas = locate.largest_groups_areas(published)
+  var lines = areas.first_items(max_listed_groups).map(area => {
+    group = locate.group_at(published, area[0])
+    "At {area[0]} ({area.size.with_noun("square", "squares")}): {list_readings(group)}"
+  })
+
+  if areas.size > max_listed_groups { lines.push("and {areas.size - max_listed_groups} more") }
+  """
+    CONFLICT: {areas.size} groups of readings agree equally well.
+    {lines.join("\n")}
+    See one with: map {tremor} only NUMBERS
+    """
+}
+
+fn list_readings(readings: [Reading]) -> Text {
+  numbers = readings.first_items(max_listed_readings).map(reading => "{reading.number}").join(" ")
+  unlisted = readings.size - max_listed_readings
+  if unlisted > 0 { "{numbers} and {unlisted} more" } else { numbers }
+}
+
 // Lays the season's maps over each other, so that the faults show as lines of tremors.
 pub fn show_survey(board: Board, latest: TremorNumber, choice: Choice) -> Text {
   tremors = calendar.season_so_far(latest)
@@ -90,7 +122,12 @@ pub fn show_survey(board: Board, latest: TremorNumber, choice: Choice) -> Text {
   var counts = Map<Square, Int>()
   var pinned = List<Int>(), vague = List<Int>(), conflicting = List<Int>()
   for tremor in tremors {
-    match locate.locate(choice.apply(board.readings_of(tremor))) {
+    chosen = choice.apply(board.readings_of(tremor)) else {
+      conflicting.push(tremor)
+      continue
+    }
+
+    match locate.locate(chosen) {
       :area(squares) if squares.size <= max_pinned_area => {
         pinned.push(tremor)
         for square in squares { counts.increment(square) }
@@ -112,8 +149,9 @@ pub fn show_survey(board: Board, latest: TremorNumber, choice: Choice) -> Text {
     "Pinned to {max_pinned_area} squares or fewer: {list_tremors(pinned)}",
     "Too vague to draw: {list_tremors(vague)}",
   ]
-  if not conflicting.is_empty() {
-    lines.push("CONFLICT, so not drawn: {list_tremors(conflicting)}. Try: survey agreed")
+  if conflicting.first() is some(first) {
+    hint = if choice is :agreed { "map {first} agreed" } else { "survey agreed" }
+    lines.push("CONFLICT, so not drawn: {list_tremors(conflicting)}. Try: {hint}")
   }
 
   lines.join("\n")

@@ -147,6 +147,45 @@ test "one group in two patches is no tie" {
   expect verdict(state, "map 1 agreed") == "4 squares fit: P4 P5 G11 G12"
 }
 
+test "a tie lists five groups at most" {
+  stations = ["I5", "U9", "G17", "S4", "N11", "K8", "F16"]
+  expect ask(game_with(stations.map(at => (at, 0, 1))), none, "map 1 agreed").lines()[1..] == [
+    "CONFLICT: 7 groups of readings agree equally well.",
+    "At S4 (1 square): 4",
+    "At I5 (1 square): 1",
+    "At K8 (1 square): 6",
+    "At U9 (1 square): 2",
+    "At N11 (1 square): 5",
+    "and 2 more",
+    "See one with: map 1 only NUMBERS",
+  ]
+}
+
+fn numbers_up_to(last: Int) -> Text { List.filled_by(last, i => "{i + 1}").join(" ") }
+
+// The readings at I5 come first, and each reading fits just its own station's square.
+fn two_camps(at_i5: Int, at_u9: Int) -> State {
+  game_with(List.filled_by(at_i5 + at_u9, i => (if i < at_i5 { "I5" } else { "U9" }, 0, 1)))
+}
+
+test "a group's list stops at 50 readings" {
+  (size, ending) = each((50, ""), (51, " and 1 more"), (52, " and 2 more"))
+  expect ask(two_camps(size, size), none, "map 1 agreed").lines()[2]
+    == "At I5 (1 square): {numbers_up_to(50)}{ending}"
+}
+
+test "the survey lists each tied tremor, and points to the first" {
+  var state = new_game()
+  for tremor in 1..=4 {
+    shake(edit state)
+    publish_gap(edit state, "ann", "I5", 0, tolerance: 1)
+    if tremor is 2 | 4 { publish_gap(edit state, "bob", "S4", 0, tolerance: 1) }
+  }
+
+  expect verdict(state, "survey agreed") == "CONFLICT, so not drawn: 2 4. Try: map 2 agreed"
+  expect ask(state, none, "map 4 agreed").ends_with("\nSee one with: map 4 only NUMBERS")
+}
+
 // What follows is a plain model of the maps, with a ruler for the distances. It shares no code with
 // the server, and knows a square only by its name.
 data Published { number: Int, by: Text, station: Text, gap: Int, tolerance: Int }

@@ -41,9 +41,12 @@ pub spec fn Choice.means(self, chosen: [Reading], published: [Reading]) -> Bool 
   }
 }
 
-pub fn Choice.apply(self, published: [Reading]) -> List<Reading> {
-  claim every reading in result { published.has(reading) }
-  claim @means(result, published)
+// This is none for a tie, in which `agreed` makes no choice.
+pub fn Choice.apply(self, published: [Reading]) -> List<Reading>? {
+  claim (result is none) == (self is :agreed and locate.is_tied(published))
+  claim if result is some(chosen) {
+    @means(chosen, published) and every reading in chosen { published.has(reading) }
+  }
 
   match self {
     :all => copy published
@@ -64,8 +67,8 @@ pub proof fn publishing_never_enlarges_a_map(
   require choice is not :agreed
   require every reading in earlier { later.has(reading) }
 
-  claim if locate.locate(choice.apply(later)).includes(at) {
-    locate.locate(choice.apply(earlier)).includes(at)
+  claim if choice.apply(later) is some(after) and locate.locate(after).includes(at) {
+    choice.apply(earlier) is some(before) and locate.locate(before).includes(at)
   }
 }
 
@@ -78,9 +81,15 @@ pub proof fn a_reading_never_enlarges_the_agreed_map(
 ) {
   require later == earlier + [new]
 
-  spec before = locate.locate(Choice.agreed.apply(earlier))
-  claim if before is :area(_) and locate.locate(Choice.agreed.apply(later)).includes(at) {
-    before.includes(at)
+  claim if Choice.agreed.apply(earlier) is some(before)
+      and Choice.agreed.apply(later) is some(after) {
+    if locate.locate(after).includes(at) { locate.locate(before).includes(at) }
+  }
+
+  before = Choice.agreed.apply(earlier) else return
+  after = Choice.agreed.apply(later) else return
+  if locate.fits_every(after, at) {
+    locate.a_reading_cannot_overturn_a_lead(earlier, new, before, after, at)
   }
 }
 

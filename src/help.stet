@@ -22,7 +22,8 @@ pub const guide = """
      points less its tolerance, and one that misses costs 3.
   5. POOL them: map 1. Each reading is a ring, and the source is where they
      cross. If they conflict, choose some: map 1 only 2 3, map 1 without bob, or
-     map 1 agreed, which takes the largest group that agrees.
+     map 1 agreed, which takes the largest group that agrees. A tie is a
+     conflict too.
   6. PREDICT the two buried faults: survey, and then predict F8 L9 P13. When the
      season's 20 tremors are over, a square on a fault earns 10, one beside a
      fault earns 3, and any other costs 4. Then the faults move.

@@ -123,22 +123,111 @@ pub spec fn is_largest_agreement(group: [Reading], readings: [Reading]) -> Bool 
     and every square: Square { readings_that_fit(readings, square).size <= group.size }
 }
 
-// The largest group of readings that share a square. Among equals, the first square decides.
-pub fn largest_agreement(readings: [Reading]) -> List<Reading> {
-  claim every reading in result { readings.has(reading) }
-  claim is_largest_agreement(result, readings)
-  claim not is_contradictory(result)
+// The largest group of readings that share a square, or none if several are equally large.
+pub fn largest_agreement(readings: [Reading]) -> List<Reading>? {
+  claim (result is none) == is_tied(readings)
+  claim if result is some(group) {
+    is_largest_agreement(group, readings)
+      and not is_contradictory(group)
+      and every reading in group { readings.has(reading) }
+  }
 
-  best = island.all_squares().max_by(square => readings.count(reading => reading.ring.fits(square)))
-    else panic("the grid has squares")
+  best = best_squares(readings)
+  group = group_at(readings, best[0])
+
+  // The best squares all fit equally many readings, so one that fits this group fits no others.
+  prove every square in best {
+    if fits_every(group, square) { readings_that_fit(readings, square) == group }
+  } by {
+    fitting_a_group(readings, best[0], square)
+  }
+
+  if not best.all(square => group.all(reading => reading.ring.fits(square))) { return none }
+  prove every square in best { fits_every(group, square) }
   prove every square: Square {
-    readings_that_fit(readings, square).size == readings.count(reading => reading.ring.fits(square))
+    if fits_the_most(readings, square) { readings_that_fit(readings, square) == group }
   }
 
-  prove every square in island.all_squares() {
-    readings.count(reading => reading.ring.fits(square))
-      <= readings.count(reading => reading.ring.fits(best))
+  group
+}
+
+// The area of each largest group, in the order of their first squares.
+pub fn largest_groups_areas(readings: [Reading]) -> List<List<Square>> {
+  best_squares(readings).group_by(square => readings.map(it => it.ring.fits(square))).values()
+}
+
+pub fn group_at(readings: [Reading], square: Square) -> List<Reading> {
+  claim result == readings_that_fit(readings, square)
+
+  readings.filter(reading => reading.ring.fits(square))
+}
+
+// The squares that fit the most readings, in reading order.
+fn best_squares(readings: [Reading]) -> List<Square> {
+  claim every square: Square { result.has(square) == fits_the_most(readings, square) }
+  claim not result.is_empty()
+
+  squares = island.all_squares()
+  var most = 0, best = List<Square>()
+  for at, square in squares {
+    invariant most >= 0 and (at == 0 and most == 0 or best.size > 0)
+    invariant every done in squares[..at] { readings_that_fit(readings, done).size <= most }
+    invariant every each: Square {
+      best.has(each) == (squares[..at].has(each) and readings_that_fit(readings, each).size == most)
+    }
+
+    count = readings.count(reading => reading.ring.fits(square))
+    prove count == readings_that_fit(readings, square).size
+    if count > most { (most, best) = (count, []) }
+    if count == most { best.push(square) }
   }
 
-  readings.filter(reading => reading.ring.fits(best))
+  prove readings_that_fit(readings, best[0]).size == most
+  best
+}
+
+// A square that fits all of another's group has a larger group, or the very same one.
+proof fn fitting_a_group(readings: [Reading], home: Square, square: Square) {
+  spec group = readings_that_fit(readings, home)
+  spec own = readings_that_fit(readings, square)
+  claim if fits_every(group, square) { own.size > group.size or own == group }
+
+  if readings.size > 0 { fitting_a_group(readings[..readings.size - 1], home, square) }
+}
+
+// A reading adds one at most to a square's group. So a square that was behind can only draw level.
+pub proof fn a_reading_cannot_overturn_a_lead(
+  earlier: [Reading],
+  new: Reading,
+  before: [Reading],
+  after: [Reading],
+  at: Square,
+) {
+  spec later = earlier + [new]
+
+  require is_largest_agreement(before, earlier) and not is_tied(earlier)
+  require is_largest_agreement(after, later) and not is_tied(later)
+  require fits_every(after, at)
+
+  claim fits_every(before, at)
+
+  prove every home: Square {
+    if after == readings_that_fit(later, home) { fits_the_most(later, at) }
+  } by {
+    fitting_a_group(later, home, at)
+  }
+
+  prove every square: Square {
+    readings_that_fit(later, square)
+      == readings_that_fit(earlier, square) + readings_that_fit([new], square)
+  }
+
+  prove every home: Square {
+    if before == readings_that_fit(earlier, home) { fits_every(before, at) }
+  } by {
+    prove fits_the_most(earlier, home)
+    prove fits_the_most(earlier, at) or fits_the_most(later, home)
+    prove readings_that_fit(earlier, at) == before
+      or readings_that_fit(later, at) == readings_that_fit(later, home)
+  }
 }

@@ -23,7 +23,7 @@ test "two rings leave two places, and a third picks one" {
 test "a conflict names only the readings that are needed for it" {
   readings = numbered([ring("H10", 10), ring("N10", 10), ring("K18", 8), ring("H10", 20)])
   expect locate(readings) == :conflict([readings[0], readings[3]])
-  expect largest_agreement(readings) == readings[..3]
+  expect largest_agreement(readings) == some(copy readings[..3])
 }
 
 test "three readings can conflict though each pair agrees" {
@@ -45,12 +45,13 @@ test "dropping any blamed reading ends the conflict among them" (rings: FewRings
   }
 }
 
-test "no group that agrees is larger than the largest agreement" (rings: FewRings) {
+test "the largest groups are just the largest sets of readings that agree" (rings: FewRings) {
   readings = numbered(rings)
-  largest = largest_agreement(readings)
-  expect locate(largest) is :area(_)
+  groups = largest_groups_areas(readings).map(area => group_at(readings, area[0]))
+  expect largest_agreement(readings) == if groups is [only] { some(only) } else { none }
   for subset in 0..(1 << readings.size) {
     group = readings.filter(reading => ((subset >> (reading.number - 1)) & 1) == 1)
-    if group.size == largest.size + 1 { expect have_conflict(group) }
+    if group.size == groups[0].size { expect groups.has(group) == not have_conflict(group) }
+    if group.size == groups[0].size + 1 { expect have_conflict(group) }
   }
 }
