@@ -174,6 +174,26 @@ test "a group's list stops at 50 readings" {
     == "At I5 (1 square): {numbers_up_to(50)}{ending}"
 }
 
+test "a further reading settles a tie, and the map says which reading it left out" {
+  state = game_with([("F16", 2, 1), ("S4", 2, 3), ("G17", 4, 1)])
+  lines = ask(state, none, "map 1 agreed").lines().map(line => Text(line))
+  expect lines[0] == "Tremor 1, from 2 of 3 readings"
+  expect lines.last_items(2) == ["4 squares fit: F15 G15 E16 E17", "Left out: 2"]
+  expect ask(state, none, "map 1 without 2") == lines[..lines.size - 1].join("\n")
+  expect ask(state, none, "survey agreed").ends_with("fewer: 1\nToo vague to draw: none")
+}
+
+test "a reading that fits no square is left out" {
+  map = ask(game_with([("N11", 75, 1)]), none, "map 1 agreed")
+  expect map.starts_with("Tremor 1, from 0 of 1 reading\n")
+  expect map.ends_with("\n520 squares fit.\nLeft out: 1")
+}
+
+test "the list of what's left out stops at 50 readings" {
+  map = ask(two_camps(52, 53), none, "map 1 agreed")
+  expect map.ends_with("\n1 square fits: U9\nLeft out: {numbers_up_to(50)} and 2 more")
+}
+
 test "the survey lists each tied tremor, and points to the first" {
   var state = new_game()
   for tremor in 1..=4 {
