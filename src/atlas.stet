@@ -39,6 +39,14 @@ pub fn show_map(board: Board, tremor: TremorNumber, choice: Choice) -> Text {
     reports_a_conflict(result) == locate.is_tied(board.readings_of(tremor))
   }
 
+  // What `agreed` says it left out is just what it didn't use.
+  claim if succeeds
+      and choice is :agreed
+      and choice.apply(board.readings_of(tremor)) is some(used) {
+    unused = board.readings_of(tremor).filter(reading => not used.has(reading))
+    unused.is_empty() or result.ends_with("\nLeft out: " + list_readings(unused))
+  }
+
   published = board.readings_of(tremor)
   choice.check_selectors(published)
   chosen = choice.apply(published)

@@ -314,8 +314,16 @@ test "a map agrees with a ruler, and a conflict blames readings that contradict"
       caption = map.lines()[24]
       expect caption.starts_with("{area.size} square")
       expect caption.cut(':').1 == if area.size <= 12 { " {area.join(" ")}" } else { none }
+      expect map.lines()[25..].join("\n")
+        == if choice == "agreed" { left_out(chosen, readings) } else { "" }
     }
   }
+}
+
+// The line that follows the caption of an agreed map, if any does.
+fn left_out(chosen: [Published], readings: [Published]) -> Text {
+  numbers = readings.filter(it => not chosen.has(it)).map(it => "{it.number}")
+  if numbers.is_empty() { "" } else { "Left out: {numbers.join(" ")}" }
 }
 
 fn report_of_tie(tremor: Int, readings: [Published]) -> Text {
@@ -353,6 +361,7 @@ test "as wild readings come in, agreed reports each tie, and its area never grow
     if chosen_by("agreed", readings) is some(chosen) {
       area = grid.filter(square => symbol_at(map, square) == '#')
       expect area == area_of(chosen)
+      expect map.lines()[25..].join("\n") == left_out(chosen, readings)
       if area_before is some(squares) { expect area.all(square => squares.has(square)) }
       area_before = area
     } else {
