@@ -32,6 +32,8 @@
    more than one largest group.
 9. If `agreed` draws an area both before and after one more reading, the new area has no square that
    the old one lacked.
+10. When `agreed` draws an area, the readings that I'm told were left out are exactly those that it
+    didn't use.
 
 ## Other rules
 - Distance runs between the centers of squares. A square's gap is rounded to the nearest second, for
@@ -46,7 +48,8 @@
 - A tie has no chart, and its heading counts all the readings. Each largest group has a line with
   its first square in reading order, the size of its area and its readings. The lines come in the
   order of those squares, and stop at five with a count of the rest.
-- A group's reading numbers are listed rising, and stop at 50 with a count of the rest.
+- Only `agreed` ends its map with `Left out:`, and only if it left a reading out. There and on a
+  group's line, reading numbers are listed rising, and stop at 50 with a count of the rest.
 - A name or number in a choice has to match a reading, or the map is refused. In a survey, a number
   stands for that reading of each tremor.
 - A survey draws only tremors that are pinned to 12 squares or fewer, and lists the others.

@@ -60,14 +60,16 @@ They cover calls that return, and take the store's word for what its tables do.
   conflict exactly when no square does. The readings are that tremor's rows on the board, and each
   choice keeps just those that it should.
 - `map N agreed` reports a conflict exactly when there's more than one largest group of readings
-  that share a square. Otherwise it's drawn from the one largest group.
+  that share a square. Otherwise it's drawn from the one largest group, and if that leaves any
+  readings unused, it ends with a `Left out:` list that's made from just those.
 - A map is refused only for a tremor that isn't on record, or a name or number that matches nothing.
 - Publishing more never enlarges the area for any choice but `agreed`. If `agreed` has an area both
   before and after one more reading, that area gains no square.
 - When no square fits, the readings that are blamed are among those chosen, and contradict each
   other.
 - Only tested: the lines that list those readings and that each is needed, a map's heading and
-  caption, the groups that a tie counts and lists, and all of the survey.
+  caption, the groups that a tie counts and lists, how a list of reading numbers is written, that no
+  other map has a `Left out:` line, and all of the survey.
 
 **Picks**
 - The true gap is twice the distance, to the nearest second. A reading fits a square exactly when

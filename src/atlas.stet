@@ -53,8 +53,11 @@ pub fn show_map(board: Board, tremor: TremorNumber, choice: Choice) -> Text {
     else return "{heading_for(tremor, published, published)}\n{report_tie(tremor, published)}"
 
   heading = heading_for(tremor, chosen, published)
+
+  // With any other choice, the player has said what to leave out.
+  left_out: List<Reading> = if choice is :agreed { all_but(chosen, published) } else { [] }
   match locate.locate(chosen) {
-    :area(squares) => "{heading}\n{draw_area(squares, chosen)}"
+    :area(squares) => "{heading}\n{draw_area(squares, chosen, left_out)}"
     :conflict(blamed) => "{heading}\n{report_conflict(tremor, blamed)}"
   }
 }
@@ -63,12 +66,20 @@ fn heading_for(tremor: TremorNumber, used: [Reading], published: [Reading]) -> T
   "Tremor {tremor}, from {used.size} of {published.size.with_noun("reading", "readings")}"
 }
 
-fn draw_area(squares: [Square], chosen: [Reading]) -> Text {
+fn all_but(chosen: [Reading], published: [Reading]) -> List<Reading> {
+  claim result == published.filter(reading => not chosen.has(reading))
+
+  used = Set.of(chosen)
+  published.filter(reading => not used.has(reading))
+}
+
+fn draw_area(squares: [Square], chosen: [Reading], left_out: [Reading]) -> Text {
   claim every square: Square {
     (chart.seen_at(result.parts('\n'), square) == some('#')) == squares.has(square)
   }
 
   claim not result.starts_with("CONFLICT")
+  claim left_out.is_empty() or result.ends_with("\nLeft out: " + list_readings(left_out))
 
   var drawing = Chart()
   drawing.mark(chosen.map(reading => reading.ring.station), 'o')
@@ -78,10 +89,11 @@ fn draw_area(squares: [Square], chosen: [Reading]) -> Text {
   prove every square: Square { (drawing.symbol_of(square) == '#') == squares.has(square) }
   names = if squares.size <= max_pinned_area { ": {chart.list_squares(squares)}" } else { "." }
   grid = drawing.draw()
-  caption = """
+  var caption = """
     # fits every chosen reading   o a reading's station
     {squares.size.with_noun("square fits", "squares fit")}{names}
     """
+  if not left_out.is_empty() { caption.add("\nLeft out: " + list_readings(left_out)) }
 
   // The caption comes after the grid's last line, so it moves no square.
   proof parts_join(grid, '\n', caption)

@@ -35,8 +35,9 @@ test "contradictory readings are reported, and can be left out" {
     "   4  bob: gap 30 +/- 2 s, so 13.75 to 16.25 squares from N11",
   ]
 
-  choice = each("without 4", "without bob", "only ann", "only 1 ann 1", "agreed")
+  choice = each("without 4", "without bob", "only ann", "only 1 ann 1")
   expect verdict(state, "map 1 {choice}") == "1 square fits: K8"
+  expect ask(state, none, "map 1 agreed").ends_with("\n1 square fits: K8\nLeft out: 4")
 }
 
 test "neither the truth, a private pick nor the viewer moves the map" (seed: u64) {
