@@ -1,24 +1,13 @@
 # Notes
 
 ## Open questions
-- **Who chooses the "chosen" readings?** We take it to be whoever asks for a map. With no choice
-  given, it's every published reading of that tremor.
-- **Can a square at sea be a candidate?** Yes. The spec says "exactly when it fits", so the map
-  doesn't use its knowledge that the faults lie under land.
-- **Can a published reading be taken back?** We say no, since that would enlarge the area. A bad
-  one can be left out of a map.
-- **Should unused names be freed?** We never free one, so some 35 addresses could still fill the
-  island for good. Freeing them would let a name pass to someone else.
-- **Should a blast one square away show two jumps?** Its fast wave hides the slow one, so it reads
-  as a gap of 0 and not 2. We count that as a blast confusing matters.
-- **Should a blind prediction pay?** Faults favor the island's middle, so the best 40 squares earn
-  about 16 points a season with no readings at all. The faults themselves are worth about 250.
+None.
 
 ## Rules that must always hold
 1. The public map comes from published readings alone. My private picks and the hidden truth never
    move it.
 2. A square is a candidate exactly when it fits every chosen reading within its tolerance, so
-   adding a reading never enlarges the area.
+   adding a reading to those chosen never enlarges the area.
 3. When no square fits, I'm told of a conflict, and the readings that it blames really do
    contradict each other.
 4. If my gap is off by no more than my tolerance, my reading never rules out the place that shook.
@@ -36,6 +25,10 @@
     didn't use.
 
 ## Other rules
+- Whoever asks for a map chooses its readings. With no choice given, it's every published reading of
+  that tremor.
+- A square at sea can be a candidate, though the faults lie under land.
+- A published reading can't be taken back, but a bad one can be left out of a map.
 - Distance runs between the centers of squares. A square's gap is rounded to the nearest second, for
   the traces, the maps and the scores alike. A gap that's exactly at a tolerance's limit fits.
 - A conflict names a set of readings in which each is needed. It may not be the smallest such set,
@@ -58,17 +51,19 @@
   share a square, and then see the same trace.
 - An overlapping quake's waves may come before the main ones, and its slow wave may, rarely, come
   after the paper has run out.
+- A blast one square away may show a single jump, since its fast wave hides the slow one.
 - A tremor's traces and unpublished picks go when it closes. Its readings and its map stay for 40
   tremors. A season ends as the next one's first tremor comes.
 - A reading is sound if it fits the main source or an overlapping quake. Its judgment is public once
   the tremor closes, and maps take no notice of it. A practice drill accepts either gap too.
 - A prediction covers at most 40 squares, all on land, and a line that would break that is refused
   whole. A square that touches a fault at a corner is beside it.
+- A prediction needs no readings, and a blind one may earn a few points.
 - Scores can go below zero. The highest above zero wins the season, and equal scores share it.
 - Each wait between tremors is within a third of the pace. While the server is down, time stands
   still.
 - A name has 2 to 16 letters, digits or `_`, begins with a letter, and is never freed. A lost key
-  can't be replaced.
+  can't be replaced. Keys travel unencrypted.
 - There's room for 2,000 observers, and an address may try to join 30 times an hour. Once there are
   1,000, only an address that has taken fewer than 30 names may join, so each address's count is
   saved. Players behind one proxy count as one address.
