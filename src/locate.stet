@@ -168,22 +168,41 @@ fn best_squares(readings: [Reading]) -> List<Square> {
   claim not result.is_empty()
 
   squares = island.all_squares()
-  var most = 0, best = List<Square>()
+  counts = count_fits(readings, squares)
+  most = counts.max() else panic("the grid has squares")
+  var best = List<Square>()
   for at, square in squares {
-    invariant most >= 0 and (at == 0 and most == 0 or best.size > 0)
-    invariant every done in squares[..at] { readings_that_fit(readings, done).size <= most }
     invariant every each: Square {
       best.has(each) == (squares[..at].has(each) and readings_that_fit(readings, each).size == most)
     }
 
-    count = readings.count(reading => reading.ring.fits(square))
-    prove count == readings_that_fit(readings, square).size
-    if count > most { (most, best) = (count, []) }
-    if count == most { best.push(square) }
+    if counts[at] == most { best.push(square) }
   }
 
-  prove readings_that_fit(readings, best[0]).size == most
+  prove every square in squares { readings_that_fit(readings, square).size <= most }
+  prove any square in squares { readings_that_fit(readings, square).size == most }
+  prove best.size > 0 and readings_that_fit(readings, best[0]).size == most
   best
+}
+
+// How many readings fit each square. This is most of a survey's work, and with the readings
+// outermost, each ring's radii are worked out only once.
+fn count_fits(readings: [Reading], squares: [Square]) -> List<Int> {
+  claim result.size == squares.size
+  claim every at, square in squares { result[at] == readings_that_fit(readings, square).size }
+
+  var counts = List.filled(squares.size, 0)
+  for done, reading in readings {
+    invariant counts.size == squares.size
+    invariant every at, square in squares {
+      counts[at] == readings_that_fit(readings[..done], square).size
+    }
+
+    ring = reading.ring
+    for at, square in squares { counts[at] += Int(ring.fits(square)) }
+  }
+
+  counts
 }
 
 // A square that fits all of another's group has a larger group, or the very same one.
