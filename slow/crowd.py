@@ -16,6 +16,9 @@ from client import Client, start_server
 OBSERVERS = 2000
 SITES = [f"{column}{row}" for column in "GHIJKLMNOPQRSTU" for row in range(5, 15)]
 
+# Each site has 40 stations. In this tremor all of them read a gap of 0, so every site ties.
+TIED_TREMOR = 17
+
 
 def timed(client, line):
     began = time.monotonic()
@@ -34,10 +37,15 @@ def ask_all(clients, lines_for):
     return [[client.read_reply() for _ in lines][-1][0] for client, lines in zip(clients, batches)]
 
 
+def gap_and_tolerance(tremor):
+    return "0 1" if tremor == TIED_TREMOR else f"{random.randrange(40)} {random.randint(1, 5)}"
+
+
 def crowd():
     # Each address may only join a few times.
     clients = [Client(f"127.0.1.{1 + i // 20}") for i in range(OBSERVERS)]
-    stations = [random.sample(SITES, 3) for _ in clients]
+    sites = random.sample(SITES, len(SITES))
+    stations = [[sites[(3 * i + k) % len(sites)] for k in range(3)] for i in range(OBSERVERS)]
     replies = ask_all(clients, lambda i: [f"join observer{i}"])
     assert all(reply.startswith("Welcome") for reply in replies)
     assert Client().ask("join one_more") == ["! The island has no room for more observers."]
@@ -49,8 +57,7 @@ def crowd():
         first.wait_for_tremor(tremor)
         began = time.monotonic()
         replies = ask_all(clients, lambda i: [
-            f"pick {tremor} {at} 0 {random.randrange(40)} {random.randint(1, 5)}"
-            for at in stations[i]
+            f"pick {tremor} {at} 0 {gap_and_tolerance(tremor)}" for at in stations[i]
         ] + [f"publish {tremor}"])
         assert all(reply.startswith("Published") for reply in replies), set(replies)
         print(f"tremor {tremor}: 8,000 changes in {time.monotonic() - began:.1f} s", flush=True)
@@ -72,9 +79,13 @@ def time_queries(clients):
     for line in [
         "island", "status", "trace 18", "readings 18", "scores", "predict", "map 18",
         "map 18 agreed", f"map 18 without {numbers}", "survey", "survey agreed",
-        f"survey without {numbers}", f"survey only {names}",
+        f"survey without {numbers}", f"survey only {names}", f"map {TIED_TREMOR} agreed",
     ]:
         assert timed(clients[0], line) < 5
+
+    tie = clients[0].ask(f"map {TIED_TREMOR} agreed")
+    assert tie[1] == "CONFLICT: 150 groups of readings agree equally well.", tie
+    assert tie[2].startswith("At G5 (1 square): ") and tie[7] == "and 145 more", tie
 
     for client in clients[1:9]:
         client.send("survey agreed")
