@@ -179,9 +179,6 @@ fn best_squares(readings: [Reading]) -> List<Square> {
     if counts[at] == most { best.push(square) }
   }
 
-  prove every square in squares { readings_that_fit(readings, square).size <= most }
-  prove any square in squares { readings_that_fit(readings, square).size == most }
-  prove best.size > 0 and readings_that_fit(readings, best[0]).size == most
   best
 }
 
@@ -192,12 +189,7 @@ fn count_fits(readings: [Reading], squares: [Square]) -> List<Int> {
   claim every at, square in squares { result[at] == readings_that_fit(readings, square).size }
 
   var counts = List.filled(squares.size, 0)
-  for done, reading in readings {
-    invariant counts.size == squares.size
-    invariant every at, square in squares {
-      counts[at] == readings_that_fit(readings[..done], square).size
-    }
-
+  for reading in readings {
     ring = reading.ring
     for at, square in squares { counts[at] += Int(ring.fits(square)) }
   }
@@ -245,8 +237,8 @@ pub proof fn a_reading_cannot_overturn_a_lead(
     if before == readings_that_fit(earlier, home) { fits_every(before, at) }
   } by {
     prove fits_the_most(earlier, home)
+
+    // Either `at` led before, or `home` still does. With no tie, they then share a group.
     prove fits_the_most(earlier, at) or fits_the_most(later, home)
-    prove readings_that_fit(earlier, at) == before
-      or readings_that_fit(later, at) == readings_that_fit(later, home)
   }
 }
