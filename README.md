@@ -41,6 +41,7 @@ The waves begin at 13 and 39. The gap grows by two seconds a square, so this was
     pick 1 G17 13 39 1       the last number is your tolerance, in seconds
     publish 1
     map 1                    the squares that fit everyone's readings, or a conflict
+    map 1 agreed             the largest group of readings that agree, unless there's a tie
     survey                   all the season's maps in one
     predict F8 L9 P13        a line where you think a fault runs
 
@@ -57,14 +58,15 @@ They cover calls that return, and take the store's word for what its tables do.
 
 **Maps**
 - The reply to `map` has a `#` on a square exactly when it fits every chosen reading, and reports a
-  conflict exactly when no square does. The readings are that tremor's rows on the board, and each
-  choice keeps just those that it should.
+  conflict exactly when no square does, or `agreed` meets a tie. The readings are that tremor's rows
+  on the board, and each choice keeps just those that it should.
 - `map N agreed` reports a conflict exactly when there's more than one largest group of readings
   that share a square. Otherwise it's drawn from the one largest group, and if that leaves any
   readings unused, it ends with a `Left out:` list that's made from just those.
 - A map is refused only for a tremor that isn't on record, or a name or number that matches nothing.
 - Publishing more never enlarges the area for any choice but `agreed`. If `agreed` has an area both
-  before and after one more reading, that area gains no square.
+  before and after one more reading, that area gains no square. That a newly published reading comes
+  last on the board, as this proof supposes, is only tested.
 - When no square fits, the readings that are blamed are among those chosen, and contradict each
   other.
 - Only tested: the lines that list those readings and that each is needed, a map's heading and

@@ -27,9 +27,10 @@ pub spec fn reports_a_conflict(text: [u8]) -> Bool {
 // them, and otherwise charts the squares that do.
 pub spec fn is_a_map_of(text: [u8], outcome: List<Reading>?) -> Bool {
   chosen = outcome else return reports_a_conflict(text)
-  text.cut('\n').1 is some(body)
-    and body.starts_with("CONFLICT") == locate.is_contradictory(chosen)
-    and (locate.is_contradictory(chosen) or charts_the_area(body.parts('\n'), chosen))
+  if locate.is_contradictory(chosen) { return reports_a_conflict(text) }
+  not reports_a_conflict(text)
+    and text.cut('\n').1 is some(body)
+    and charts_the_area(body.parts('\n'), chosen)
 }
 
 pub fn show_map(board: Board, tremor: TremorNumber, choice: Choice) -> Text {
@@ -44,7 +45,7 @@ pub fn show_map(board: Board, tremor: TremorNumber, choice: Choice) -> Text {
       and choice is :agreed
       and choice.apply(board.readings_of(tremor)) is some(used) {
     unused = board.readings_of(tremor).filter(reading => not used.has(reading))
-    unused.is_empty() or result.ends_with("\nLeft out: " + list_readings(unused))
+    unused.is_empty() or result.ends_with("\nLeft out: " + list_numbers(unused))
   }
 
   published = board.readings_of(tremor)
@@ -79,7 +80,7 @@ fn draw_area(squares: [Square], chosen: [Reading], left_out: [Reading]) -> Text 
   }
 
   claim not result.starts_with("CONFLICT")
-  claim left_out.is_empty() or result.ends_with("\nLeft out: " + list_readings(left_out))
+  claim left_out.is_empty() or result.ends_with("\nLeft out: " + list_numbers(left_out))
 
   var drawing = Chart()
   drawing.mark(chosen.map(reading => reading.ring.station), 'o')
@@ -93,7 +94,7 @@ fn draw_area(squares: [Square], chosen: [Reading], left_out: [Reading]) -> Text 
     # fits every chosen reading   o a reading's station
     {squares.size.with_noun("square fits", "squares fit")}{names}
     """
-  if not left_out.is_empty() { caption.add("\nLeft out: " + list_readings(left_out)) }
+  if not left_out.is_empty() { caption.add("\nLeft out: " + list_numbers(left_out)) }
 
   // The caption comes after the grid's last line, so it moves no square.
   proof parts_join(grid, '\n', caption)
@@ -117,7 +118,7 @@ fn report_tie(tremor: TremorNumber, published: [Reading]) -> Text {
   areas = locate.largest_groups_areas(published)
   var lines = areas.first_items(max_listed_groups).map(area => {
     group = locate.group_at(published, area[0])
-    "At {area[0]} ({area.size.with_noun("square", "squares")}): {list_readings(group)}"
+    "At {area[0]} ({area.size.with_noun("square", "squares")}): {list_numbers(group)}"
   })
 
   if areas.size > max_listed_groups { lines.push("and {areas.size - max_listed_groups} more") }
@@ -128,7 +129,7 @@ fn report_tie(tremor: TremorNumber, published: [Reading]) -> Text {
     """
 }
 
-fn list_readings(readings: [Reading]) -> Text {
+pub fn list_numbers(readings: [Reading]) -> Text {
   numbers = readings.first_items(max_listed_readings).map(reading => "{reading.number}").join(" ")
   unlisted = readings.size - max_listed_readings
   if unlisted > 0 { "{numbers} and {unlisted} more" } else { numbers }

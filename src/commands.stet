@@ -28,6 +28,15 @@ pub fn answer(state: State, viewer: Name?, query: Query) -> Text {
       == locate.is_tied(state.board.readings_of(named else state.latest))
   }
 
+  // What it says it left out is just what it didn't use.
+  claim if succeeds and query is :map(named, :agreed) {
+    published = state.board.readings_of(named else state.latest)
+    if locate.largest_agreement(published) is some(used) {
+      unused = published.filter(reading => not used.has(reading))
+      unused.is_empty() or result.ends_with("\nLeft out: " + atlas.list_numbers(unused))
+    }
+  }
+
   claim if query is :map(named, choice) {
     tremor = named else state.latest
     succeeds
