@@ -12,7 +12,7 @@ None.
    contradict each other.
 4. If my gap is off by no more than my tolerance, my reading never rules out the place that shook.
 5. What I publish is final, and nobody else can publish for me. Each of my stations gives at most
-   one reading of a tremor, from where it stood at the time.
+   one reading of each part of a tremor, from where it stood at the time.
 6. Each reading and each predicted square is scored once, and nothing that the server has confirmed
    is lost in a crash.
 7. Nobody is shown the faults before the season ends, or my traces, my prediction or my unpublished
@@ -23,17 +23,32 @@ None.
    the old one lacked.
 10. When `agreed` draws an area, the readings that I'm told were left out are exactly those that it
     didn't use.
+11. Until a tremor closes, the server betrays whether it had a second quake only through my own
+    traces.
+12. A part's map comes from that part's published readings alone. Nothing done to one part changes
+    the other's picks, readings or map.
 
 ## Other rules
+- Every tremor has two parts, whether or not it had a second quake: `7` for the source that began
+  first, and `7b` for a quake that began later. They open, close and are forgotten together, and each
+  numbers its readings from 1. With no tremor named, the latest main part is meant.
+- A trace belongs to the whole tremor, so `trace 7b` is `trace 7`, refusals included, and the trace
+  that answers `pick 7b` is headed `Tremor 7`. A second pick is marked `f` and `s` below any `F` and
+  `S`, and its line of text follows the main one's, after `7b: `.
+- A pick's `Began at` is its fast mark less a quarter of its gap, with the quarter rounded down. It
+  may be negative, and is shown to me alone, on the traces of old and new tremors alike.
+- `status` has a line for `7b` only if it has a published reading, or I've picked it. Its `Yours:`
+  lists just the stations that I've picked for it, published or not, and is left out if there are
+  none.
 - Whoever asks for a map chooses its readings. With no choice given, it's every published reading of
-  that tremor.
+  that part.
 - A square at sea can be a candidate, though the faults lie under land.
 - A published reading can't be taken back, but a bad one can be left out of a map.
 - Distance runs between the centers of squares. A square's gap is rounded to the nearest second, for
   the traces, the maps and the scores alike. A gap that's exactly at a tolerance's limit fits.
 - A conflict names a set of readings in which each is needed. It may not be the smallest such set,
   or the only one.
-- A group is all the readings of a tremor that fit some one square. Squares that fit the very same
+- A group is all the readings of a part that fit some one square. Squares that fit the very same
   readings share one group, however far apart they lie. If no reading fits any square, the one group
   is empty, and its area is the whole grid.
 - `agreed` chooses afresh each time, so after a tie, a further reading may settle it either way. One
@@ -44,7 +59,9 @@ None.
 - Only `agreed` ends its map with `Left out:`, and only if it left a reading out. There and on a
   group's line, reading numbers are listed rising, and stop at 50 with a count of the rest.
 - A name or number in a choice has to match a reading, or the map is refused. In a survey, a number
-  stands for that reading of each tremor.
+  stands for that reading of each part.
+- A survey counts a second part as one more tremor, right after its own, if it has any published
+  reading, even one that the choice leaves out.
 - A survey draws only tremors that are pinned to 12 squares or fewer, and lists the others.
   `survey agreed` lists a tied tremor as a conflict, and suggests the map of the first one.
 - Stations are public, stand on land, and stay from one season to the next. Different observers may
@@ -54,8 +71,14 @@ None.
 - A blast one square away may show a single jump, since its fast wave hides the slow one.
 - A tremor's traces and unpublished picks go when it closes. Its readings and its map stay for 40
   tremors. A season ends as the next one's first tremor comes.
-- A reading is sound if it fits the main source or an overlapping quake. Its judgment is public once
-  the tremor closes, and maps take no notice of it. A practice drill accepts either gap too.
+- A reading is sound only if it fits its own part's source. A miss is shown as `no second quake` if
+  it's of a second part and none happened, or else as `wrong part` if it fits the other part's
+  source, or else as `missed`. Its judgment is public once the tremor closes, and maps take no notice
+  of it. Each part that I published for gets its own line of news, the main part first.
+- In a tremor that was saved before there were parts, a main reading is sound if it fits either
+  source, whenever it was published. Readings of its second part are judged like any others.
+- `practice 2 FAST SLOW` measures my gap against the main source, and `practice 2b FAST SLOW` against
+  the second quake, or ends by saying that there was none. Both mark the main source's waves.
 - A prediction covers at most 40 squares, all on land, and a line that would break that is refused
   whole. A square that touches a fault at a corner is beside it.
 - A prediction needs no readings, and a blind one may earn a few points.
