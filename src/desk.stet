@@ -24,8 +24,8 @@ pub fn show_traces(state: State, name: Name, tremor: TremorNumber) -> Text {
 fn draw_trace(tremor: TremorNumber, truth: Tremor, trace: Trace) -> Text {
   (marks, status): (Arrivals?, Text) = match trace.stage {
     :blank => (none, "Mark it with: pick {tremor} {trace.station} FAST SLOW")
-    :picked(pick) => (pick.arrivals, "Picked: {pick.ring(trace.station)}.")
-    :published(pick) => (pick.arrivals, "Published: {pick.ring(trace.station)}.")
+    :picked(pick) => (pick.arrivals, "Picked: {describe(pick, trace.station)}")
+    :published(pick) => (pick.arrivals, "Published: {describe(pick, trace.station)}")
   }
 
   """
@@ -33,6 +33,10 @@ fn draw_trace(tremor: TremorNumber, truth: Tremor, trace: Trace) -> Text {
     {seismogram.draw(truth, trace.station, marks)}
     {status}
     """
+}
+
+fn describe(pick: Pick, station: Square) -> Text {
+  "{pick.ring(station)}. Began at {pick.began_at()}."
 }
 
 pub fn pick(edit state: State, name: Name, tremor: TremorNumber, at: Square, picked: Pick) -> Text {

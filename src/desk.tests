@@ -55,6 +55,20 @@ test "a pick can be changed until it's published" {
     == "Published reading 2 of tremor 1: gap 1 +/- 2 s, so 0 to 1.75 squares from F16."
 }
 
+test "a pick says when its source began, to its observer alone" {
+  (marks, began) = each(("7 14", 6), ("7 15", 5), ("9 9", 9), ("0 3", 0), ("0 75", -18))
+  var state = new_game()
+  shake(edit state)
+  expect play(edit state, "ann", "pick 1 I5 {marks}").contains(" from I5. Began at {began}.\n")
+  expect not play(edit state, "ann", "publish 1").contains("Began")
+
+  line = ask(state, "ann", "trace 1").lines()[15]
+  expect line.starts_with("Published: gap ") and line.ends_with(" from I5. Began at {began}.")
+  for query in ["trace 1", "readings 1", "map 1", "status"] {
+    expect not ask(state, "bob", query).contains("Began")
+  }
+}
+
 test "nobody picks, publishes or sees another's trace" {
   var state = new_game()
   shake(edit state)

@@ -11,6 +11,9 @@ pub fn Pick.ring(self, station: Square) -> Ring {
   Ring { station, gap: @arrivals.gap(), tolerance: @tolerance }
 }
 
+// When the source began, going by the marks. The fast wave is on its way for a quarter of the gap.
+pub fn Pick.began_at(self) -> Int { @arrivals.fast - @arrivals.gap() / 4 }
+
 // Both marks may even be off, if together they're off by no more than the tolerance.
 pub proof fn a_correct_pick_keeps_the_source(pick: Pick, source: Source, station: Square) {
   require seismogram.arrivals(source, station) is some(truth)
