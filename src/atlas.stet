@@ -5,6 +5,7 @@ import ./chart { Chart }
 import ./choices { Choice }
 import ./island { Square }
 import ./locate { Reading }
+import ./parts { Part }
 
 // An area of up to this many squares counts as pinned down.
 const max_pinned_area = 12
@@ -33,38 +34,36 @@ pub spec fn is_a_map_of(text: [u8], outcome: List<Reading>?) -> Bool {
     and charts_the_area(body.parts('\n'), chosen)
 }
 
-pub fn show_map(board: Board, tremor: TremorNumber, choice: Choice) -> Text {
-  claim fails == choice.has_a_stray_selector(board.readings_of(tremor))
-  claim if succeeds { is_a_map_of(result, choice.apply(board.readings_of(tremor))) }
+pub fn show_map(board: Board, part: Part, choice: Choice) -> Text {
+  claim fails == choice.has_a_stray_selector(board.readings_of(part))
+  claim if succeeds { is_a_map_of(result, choice.apply(board.readings_of(part))) }
   claim if succeeds and choice is :agreed {
-    reports_a_conflict(result) == locate.is_tied(board.readings_of(tremor))
+    reports_a_conflict(result) == locate.is_tied(board.readings_of(part))
   }
 
   // What `agreed` says it left out is just what it didn't use.
-  claim if succeeds
-      and choice is :agreed
-      and choice.apply(board.readings_of(tremor)) is some(used) {
-    unused = board.readings_of(tremor).filter(reading => not used.has(reading))
+  claim if succeeds and choice is :agreed and choice.apply(board.readings_of(part)) is some(used) {
+    unused = board.readings_of(part).filter(reading => not used.has(reading))
     unused.is_empty() or result.ends_with("\nLeft out: " + list_numbers(unused))
   }
 
-  published = board.readings_of(tremor)
+  published = board.readings_of(part)
   choice.check_selectors(published)
   chosen = choice.apply(published)
-    else return "{heading_for(tremor, published, published)}\n{report_tie(tremor, published)}"
+    else return "{heading_for(part, published, published)}\n{report_tie(part, published)}"
 
-  heading = heading_for(tremor, chosen, published)
+  heading = heading_for(part, chosen, published)
 
   // With any other choice, the player has said what to leave out.
   left_out: List<Reading> = if choice is :agreed { all_but(chosen, published) } else { [] }
   match locate.locate(chosen) {
     :area(squares) => "{heading}\n{draw_area(squares, chosen, left_out)}"
-    :conflict(blamed) => "{heading}\n{report_conflict(tremor, blamed)}"
+    :conflict(blamed) => "{heading}\n{report_conflict(part, blamed)}"
   }
 }
 
-fn heading_for(tremor: TremorNumber, used: [Reading], published: [Reading]) -> Text {
-  "Tremor {tremor}, from {used.size} of {published.size.with_noun("reading", "readings")}"
+fn heading_for(part: Part, used: [Reading], published: [Reading]) -> Text {
+  "Tremor {part}, from {used.size} of {published.size.with_noun("reading", "readings")}"
 }
 
 fn all_but(chosen: [Reading], published: [Reading]) -> List<Reading> {
@@ -101,18 +100,18 @@ fn draw_area(squares: [Square], chosen: [Reading], left_out: [Reading]) -> Text 
   "{grid}\n{caption}"
 }
 
-fn report_conflict(tremor: TremorNumber, blamed: [Reading]) -> Text {
+fn report_conflict(part: Part, blamed: [Reading]) -> Text {
   claim result.starts_with("CONFLICT")
 
   """
     CONFLICT: no square fits all of these readings.
     {blamed.map(reading => reading.describe()).join("\n")}
     Someone may have picked noise, or the waves of an overlapping quake.
-    Leave some out with: map {tremor} without NUMBER, or: map {tremor} agreed
+    Leave some out with: map {part} without NUMBER, or: map {part} agreed
     """
 }
 
-fn report_tie(tremor: TremorNumber, published: [Reading]) -> Text {
+fn report_tie(part: Part, published: [Reading]) -> Text {
   claim result.starts_with("CONFLICT")
 
   areas = locate.largest_groups_areas(published)
@@ -125,7 +124,7 @@ fn report_tie(tremor: TremorNumber, published: [Reading]) -> Text {
   """
     CONFLICT: {areas.size} groups of readings agree equally well.
     {lines.join("\n")}
-    See one with: map {tremor} only NUMBERS
+    See one with: map {part} only NUMBERS
     """
 }
 
@@ -138,12 +137,12 @@ pub fn list_numbers(readings: [Reading]) -> Text {
 // Lays the season's maps over each other, so that the faults show as lines of tremors.
 pub fn show_survey(board: Board, latest: TremorNumber, choice: Choice) -> Text {
   tremors = calendar.season_so_far(latest)
-  choice.check_selectors(tremors.flat_map(tremor => board.readings_of(tremor)))
+  choice.check_selectors(tremors.flat_map(tremor => board.readings_of(parts.main_of(tremor))))
 
   var counts = Map<Square, Int>()
   var pinned = List<Int>(), vague = List<Int>(), conflicting = List<Int>()
   for tremor in tremors {
-    chosen = choice.apply(board.readings_of(tremor)) else {
+    chosen = choice.apply(board.readings_of(parts.main_of(tremor))) else {
       conflicting.push(tremor)
       continue
     }

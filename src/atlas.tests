@@ -51,7 +51,18 @@ test "a choice has to name readings that exist" {
   expect ask(state, none, "map 1 without 4") fails :no_such_reading(4)
   expect ask(state, none, "map 1 only ann bob") fails :no_readings_by("bob")
   expect ask(state, none, "map 1 {each("only", "2", "agreed 1")}") fails :bad_choice
-  expect ask(state, none, "map 2") fails :no_such_tremor(2)
+  expect ask(state, none, "map 2") fails :no_such_tremor(2, 0)
+}
+
+test "a second part has a map and a list of its own, whether or not a second quake happened" (
+  seed: u64,
+) {
+  state = located_game(seed)
+  expect ask(state, none, "map 1b").starts_with("Tremor 1b, from 0 of 0 readings\n")
+  expect verdict(state, "map 1b") == "520 squares fit."
+  expect ask(state, none, "map 1b without ann") fails :no_readings_by("ann")
+  expect ask(state, none, "readings 1b") == "Tremor 1b is open, with 0 readings."
+  expect ask(state, none, "readings") == ask(state, none, "readings 1")
 }
 
 test "the survey draws pinned tremors, and reports the others" {

@@ -4,14 +4,18 @@ import ./calendar { TremorNumber }
 import ./island { Square }
 import ./locate { Reading }
 import ./observers { Name }
+import ./parts { Part }
 import ./waves { Ring }
 
-pub type Key = (TremorNumber, Int)
+pub type Key = (Part, Int)
 
-pub data Indexes { trace: store.Index<(TremorNumber, Name, Int, Int)> }
+// What was published before tremors had parts belongs to the main one.
+fn in_main_part(old: (TremorNumber, Int)) -> Key? { (parts.main_of(old.0), old.1) }
+
+pub data Indexes { trace: store.Index<(Part, Name, Int, Int)> }
 
 pub Indexes is store.Indexes<Key, Reading> {
-  // The store refuses a second reading of one trace.
+  // The store refuses a second reading of one part from one trace.
   fn add_keys(edit self, key: Key, reading: Reading) {
     Square { column, row } = reading.ring.station
     @trace.add_unique((key.0, reading.observer, column, row))
@@ -22,30 +26,33 @@ pub type Board {
   pub readonly readings: store.Table<Key, Reading, store.InMemory, Indexes> = store.Table(),
 }
 
-pub Board is store.Tables
+pub Board is store.Tables { readings as store.key_version(2, by: in_main_part) }
 
 pub fn Board.new() -> Board { Board {} }
 
-pub fn Board.post(edit self, tremor: TremorNumber, observer: Name, ring: Ring) -> Reading {
-  reading = Reading { number: @readings.count_under(tremor) + 1, observer, ring }
-  @readings.insert((tremor, reading.number), reading)
+pub fn Board.post(edit self, part: Part, observer: Name, ring: Ring) -> Reading {
+  reading = Reading { number: @readings.count_under(part) + 1, observer, ring }
+  @readings.insert((part, reading.number), reading)
   reading
 }
 
-pub fn Board.readings_of(self, tremor: TremorNumber) -> List<Reading> {
+pub fn Board.readings_of(self, part: Part) -> List<Reading> {
   claim every reading: Reading {
-    result.has(reading) == any number: Int { @readings.row((tremor, number)) == some(reading) }
+    result.has(reading) == any number: Int { @readings.row((part, number)) == some(reading) }
   }
 
-  claim result.size == @readings.count_in(:under(tremor))
+  claim result.size == @readings.count_in(:under(part))
 
-  rows = @readings.all().under(tremor).to_list()
-  prove every ((_, number), reading) in rows { @readings.row((tremor, number)) == some(reading) }
+  rows = @readings.all().under(part).to_list()
+  prove every ((_, number), reading) in rows { @readings.row((part, number)) == some(reading) }
   rows.map(((_, reading)) => reading)
 }
 
-pub fn Board.readings_by(self, tremor: TremorNumber, observer: Name) -> List<Reading> {
-  @readings.all_by(it => it.trace).under((tremor, observer)).values()
+pub fn Board.readings_by(self, part: Part, observer: Name) -> List<Reading> {
+  @readings.all_by(it => it.trace).under((part, observer)).values()
 }
 
-pub fn Board.forget(edit self, tremor: TremorNumber) { _ = @readings.remove_range(:under(tremor)) }
+pub fn Board.forget(edit self, tremor: TremorNumber) {
+  _ = @readings.remove_range(:under(parts.main_of(tremor)))
+  _ = @readings.remove_range(:under(parts.second_of(tremor)))
+}

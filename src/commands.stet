@@ -6,6 +6,7 @@ import ./desk
 import ./help
 import ./locate
 import ./observers { Name }
+import ./parts { Part }
 import ./practice
 import ./predictions
 import ./protocol { Action, Query }
@@ -15,22 +16,26 @@ import ./sheets { Trace }
 import ./state { State }
 import ./stations
 
+spec fn part_meant(state: State, named: Part?) -> Part {
+  named else Part { tremor: state.latest, rank: parts.main_rank }
+}
+
 // The viewer is none for a visitor who hasn't signed in.
 pub fn answer(state: State, viewer: Name?, query: Query) -> Text {
   // Whoever asks, a map shows the readings that they chose from those on the board.
   claim if succeeds and query is :map(named, choice) {
-    atlas.is_a_map_of(result, choice.apply(state.board.readings_of(named else state.latest)))
+    atlas.is_a_map_of(result, choice.apply(state.board.readings_of(part_meant(state, named))))
   }
 
   // `agreed` never picks between equally large groups.
   claim if succeeds and query is :map(named, :agreed) {
     atlas.reports_a_conflict(result)
-      == locate.is_tied(state.board.readings_of(named else state.latest))
+      == locate.is_tied(state.board.readings_of(part_meant(state, named)))
   }
 
   // What it says it left out is just what it didn't use.
   claim if succeeds and query is :map(named, :agreed) {
-    published = state.board.readings_of(named else state.latest)
+    published = state.board.readings_of(part_meant(state, named))
     if locate.largest_agreement(published) is some(used) {
       unused = published.filter(reading => not used.has(reading))
       unused.is_empty() or result.ends_with("\nLeft out: " + atlas.list_numbers(unused))
@@ -38,24 +43,25 @@ pub fn answer(state: State, viewer: Name?, query: Query) -> Text {
   }
 
   claim if query is :map(named, choice) {
-    tremor = named else state.latest
+    part = part_meant(state, named)
     succeeds
       == (state.latest > 0
-        and state.tremors.row(tremor) is not none
-        and not choice.has_a_stray_selector(state.board.readings_of(tremor)))
+        and state.tremors.row(part.tremor) is not none
+        and not choice.has_a_stray_selector(state.board.readings_of(part)))
   }
 
+  latest = parts.main_of(state.latest)
   match query {
     :help => help.commands()
     :guide => help.guide
     :island => stations.show_island(state, viewer)
     :status => reports.show_status(state, viewer)
     :trace(tremor) => desk.show_traces(state, signed_in(viewer), tremor else state.latest)
-    :readings(tremor, first) => reports.list_readings(state, tremor else state.latest, first)
+    :readings(named, first) => reports.list_readings(state, named else latest, first)
     :map(named, choice) => {
-      tremor = named else state.latest
-      state.check_tremor(tremor)
-      atlas.show_map(state.board, tremor, choice)
+      part = named else latest
+      state.check_on_record(part)
+      atlas.show_map(state.board, part, choice)
     }
     :survey(choice) => atlas.show_survey(state.board, state.latest, choice)
     :prediction => predictions.show(state, signed_in(viewer))

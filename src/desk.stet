@@ -4,13 +4,14 @@ import ./calendar { TremorNumber }
 import ./geology { Tremor }
 import ./island { Square }
 import ./observers { Name }
+import ./parts
 import ./refusal { Refusal }
 import ./seismogram { Arrivals }
 import ./sheets { Pick, Sheet, Trace }
 import ./state { State }
 
 fn open_sheet(state: State, name: Name, tremor: TremorNumber) -> Sheet {
-  state.check_tremor(tremor)
+  state.check_on_record(parts.main_of(tremor))
   if not calendar.is_open(tremor, state.latest) { fail Refusal.tremor_closed(tremor) }
   state.sheets.get((tremor, name)) else fail Refusal.not_recorded(tremor)
 }
@@ -80,7 +81,7 @@ spec fn adds_only_picks_on(
     now = board.readings.row(key)
     now == before.readings.row(key)
       or (before.readings.row(key) is none
-        and key.0 == tremor
+        and key.0 == parts.main_of(tremor)
         and now is some(reading)
         and reading.observer == name
         and any trace in sheet.traces {
@@ -104,7 +105,7 @@ fn post_picks(
       if trace.stage is :picked(_) { (old sheet).traces.has(trace) }
     }
 
-    reading = board.post(tremor, name, sheet.publish(station))
+    reading = board.post(parts.main_of(tremor), name, sheet.publish(station))
     lines.push("Published reading {reading.number} of tremor {tremor}: {reading.ring}.")
   }
 

@@ -29,11 +29,11 @@ test "a tremor closes when four newer ones have come, and is later forgotten" {
   var state = new_game()
   shake(edit state, 4)
   expect ask(state, "ann", "trace 1").starts_with("Tremor 1")
-  expect ask(state, "ann", "trace 5") fails :no_such_tremor(5)
+  expect ask(state, "ann", "trace 5") fails :no_such_tremor(5, 0)
   shake(edit state)
   expect ask(state, "ann", "trace 1") fails :tremor_closed(1)
   shake(edit state, 36)
-  expect ask(state, "ann", "trace 1") fails :no_such_tremor(1)
+  expect ask(state, "ann", "trace 1") fails :no_such_tremor(1, 0)
   expect state.tremors.size() == 40 and state.sheets.size() == 2
 }
 
@@ -44,7 +44,7 @@ test "a pick can be changed until it's published" {
   _ = play(edit state, "ann", "pick 1 I5 3 9")
   _ = play(edit state, "ann", "pick 1 I5 3 10 1")
   _ = play(edit state, "ann", "pick 1 F16 4 5")
-  expect state.board.readings_of(1).is_empty()
+  expect state.board.readings_of(parts.main_of(1)).is_empty()
 
   expect play(edit state, "ann", "publish 1 I5")
     == "Published reading 1 of tremor 1: gap 7 +/- 1 s, so 2.75 to 4.25 squares from I5."

@@ -3,6 +3,7 @@ import ./calendar { TremorNumber }
 import ./geology { Tremor }
 import ./locate { Reading }
 import ./observers { Name }
+import ./parts
 import ./scoring
 import ./state { State }
 
@@ -13,7 +14,7 @@ pub spec fn points_of(state: State, name: Name) -> Int {
 // What an observer's readings of one tremor are worth together.
 pub spec fn earned(state: State, tremor: TremorNumber, name: Name) -> Int {
   truth = state.tremors.row(tremor) else return 0
-  state.board.readings_of(tremor).sum(reading => share(reading, truth, name))
+  state.board.readings_of(parts.main_of(tremor)).sum(reading => share(reading, truth, name))
 }
 
 pub spec fn share(reading: Reading, truth: Tremor, name: Name) -> Int {

@@ -3,6 +3,7 @@ import ./board { Board }
 import ./calendar { TremorNumber }
 import ./geology { Tremor }
 import ./observers { Name }
+import ./parts
 import ./predictions
 import ./reports
 import ./state { State }
@@ -30,7 +31,7 @@ pub fn since(state: State, viewer: Name?, last_told: TremorNumber) -> Text {
 fn judgments(board: Board, name: Name, closed: [(TremorNumber, Tremor?)]) -> List<Text> {
   closed.filter_map(((tremor, kept)) => {
     truth = try kept
-    own = board.readings_by(tremor, name)
+    own = board.readings_by(parts.main_of(tremor), name)
     if own.is_empty() { return none }
     judged = own.map(reading => "{reading.ring.station} {reports.judge(reading, truth)}")
     "Tremor {tremor} has closed. Your readings: {judged.join("; ")}."

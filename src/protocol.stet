@@ -3,6 +3,7 @@ import ./calendar { TremorNumber }
 import ./choices { Choice, Selector }
 import ./island { Square }
 import ./observers { Name }
+import ./parts { Part, Rank }
 import ./refusal { Refusal }
 import ./seismogram { Arrivals }
 import ./sheets { Pick }
@@ -38,15 +39,15 @@ pub fn Verb.usage(self) -> Text { "{@name} {@arguments}".trim_end() }
 // A query only reads. An action changes something, on behalf of an observer.
 pub type Request = join(Name) | login(Name, Text) | quit | query(Query) | action(Action)
 
-// Where a tremor is optional, none means the latest.
+// Where a tremor or a part is optional, none means the latest tremor, or its main part.
 pub type Query =
   | help
   | guide
   | island
   | status
   | trace(TremorNumber?)
-  | readings(TremorNumber?, first: Int)
-  | map(TremorNumber?, Choice)
+  | readings(Part?, first: Int)
+  | map(Part?, Choice)
   | survey(Choice)
   | prediction
   | last_faults
@@ -83,10 +84,10 @@ pub fn parse(line: [u8]) -> Request {
     (:publish, [tremor]) => :action(:publish(parse_tremor(tremor), none))
     (:publish, [tremor, station]) => :action(:publish(parse_tremor(tremor), parse_square(station)))
     (:readings, []) => :query(:readings(none, 1))
-    (:readings, [tremor]) => :query(:readings(parse_tremor(tremor), 1))
-    (:readings, [tremor, first]) => :query(:readings(parse_tremor(tremor), parse_number(first)))
+    (:readings, [part]) => :query(:readings(parse_part(part), 1))
+    (:readings, [part, first]) => :query(:readings(parse_part(part), parse_number(first)))
     (:map, []) => :query(:map(none, :all))
-    (:map, [tremor, ..]) => :query(:map(parse_tremor(tremor), parse_choice(words[2..])))
+    (:map, [part, ..]) => :query(:map(parse_part(part), parse_choice(words[2..])))
     (:survey, choice) => :query(:survey(parse_choice(choice)))
     (:predict, []) => :query(:prediction)
     (:predict, corners) => :action(:predict(corners.map(word => parse_square(word))))
@@ -111,9 +112,20 @@ fn parse_square(word: Str) -> Square { Square.parse(word) else fail Refusal.bad_
 
 fn parse_number(word: Str) -> Int { word.to_int() else fail Refusal.bad_number }
 
+// Reads 7 or 7b.
+fn parse_ranked(word: Str) -> (Int, Rank) {
+  digits = word.strip_suffix("b") else return (parse_number(word), parts.main_rank)
+  (parse_number(digits), parts.second_rank)
+}
+
+fn parse_part(word: Str) -> Part {
+  (number, rank) = parse_ranked(word)
+  Part { tremor: TremorNumber.of(number) else fail Refusal.no_such_tremor(number, rank), rank }
+}
+
 fn parse_tremor(word: Str) -> TremorNumber {
   number = parse_number(word)
-  TremorNumber.of(number) else fail Refusal.no_such_tremor(number)
+  TremorNumber.of(number) else fail Refusal.no_such_tremor(number, parts.main_rank)
 }
 
 fn parse_arrivals(fast_word: Str, slow_word: Str) -> Arrivals {

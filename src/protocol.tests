@@ -23,3 +23,9 @@ test "a pick's tolerance is from 1 to 5, and 2 if it's left out" {
   expect parse("pick 1 i5 3 9 {each(0, 6)}") fails :bad_tolerance
   expect parse("pick 1 i5 3 9 2 2") fails :usage(_)
 }
+
+test "a second part is a tremor's number and one b" {
+  expect parse("map {each("1b", "1B")}") == :query(:map(parts.second_of(1), :all))
+  expect parse("map {each("1c", "b", "1bb", "b1")}") fails :bad_number
+  expect parse("readings -1b") fails :no_such_tremor(-1, 1)
+}

@@ -1,5 +1,6 @@
 // Why a command wasn't carried out. A refused command changes nothing.
 import ./island { Square }
+import ./parts { Part, Rank }
 
 pub type Refusal =
   | unknown_command
@@ -23,7 +24,7 @@ pub type Refusal =
   | no_spare_station
   | no_station(Square)
   | no_tremor_yet
-  | no_such_tremor(Int)
+  | no_such_tremor(Int, Rank)
   | tremor_closed(Int)
   | not_recorded(Int)
   | no_trace(Square)
@@ -57,7 +58,7 @@ pub fn Refusal.message(self) -> Text {
     :no_spare_station => "All your stations are planted. Lift one first."
     :no_station(square) => "You have no station at {square}."
     :no_tremor_yet => "Nothing has shaken yet. While you wait, try: practice"
-    :no_such_tremor(tremor) => "There's no tremor {tremor} on record."
+    :no_such_tremor(number, rank) => "There's no tremor {number}{parts.suffix(rank)} on record."
     :tremor_closed(tremor) => "Tremor {tremor} is closed."
     :not_recorded(tremor) => "You had no station up during tremor {tremor}."
     :no_trace(square) => "You had no station at {square} during that tremor."

@@ -4,6 +4,7 @@ import ./calendar { TremorNumber }
 import ./geology { Tremor }
 import ./locate { Reading }
 import ./observers { Name, Profile }
+import ./parts { Part }
 import ./scoring
 import ./sheets { Sheet }
 import ./state { State }
@@ -24,7 +25,7 @@ pub fn show_status(state: State, viewer: Name?) -> Text {
 }
 
 fn describe_open_tremor(board: Board, tremor: TremorNumber, own_sheet: Sheet?) -> Text {
-  count = board.readings.count_under(tremor).with_noun("reading", "readings")
+  count = board.readings.count_under(parts.main_of(tremor)).with_noun("reading", "readings")
   line = "Tremor {tremor} is open, with {count}."
   sheet = own_sheet else return line
   traces = sheet.traces.map(trace => "{trace.station} {trace.stage.description()}")
@@ -32,17 +33,18 @@ fn describe_open_tremor(board: Board, tremor: TremorNumber, own_sheet: Sheet?) -
 }
 
 // A reading is judged only when its tremor closes, or players could probe for the source.
-pub fn list_readings(state: State, tremor: TremorNumber, first: Int) -> Text {
-  state.check_tremor(tremor)
+pub fn list_readings(state: State, part: Part, first: Int) -> Text {
+  state.check_on_record(part)
+  tremor = part.tremor
   truth = if calendar.is_open(tremor, state.latest) { none } else { some(state.tremor(tremor)) }
-  readings_page(tremor, state.board.readings_of(tremor), truth, first)
+  readings_page(part, state.board.readings_of(part), truth, first)
 }
 
 // While the tremor is open, there's no truth to judge by.
-fn readings_page(tremor: TremorNumber, published: [Reading], truth: Tremor?, first: Int) -> Text {
+fn readings_page(part: Part, published: [Reading], truth: Tremor?, first: Int) -> Text {
   count = published.size.with_noun("reading", "readings")
   var lines: List<Text> = [
-    "Tremor {tremor} is {if truth is none { "open" } else { "closed" }}, with {count}.",
+    "Tremor {part} is {if truth is none { "open" } else { "closed" }}, with {count}.",
   ]
 
   rest = published.filter(reading => reading.number >= first)
@@ -51,9 +53,7 @@ fn readings_page(tremor: TremorNumber, published: [Reading], truth: Tremor?, fir
     lines.push("{reading.describe()}{judgment}")
   }
 
-  if rest.get(readings_per_page) is some(next) {
-    lines.push("More: readings {tremor} {next.number}")
-  }
+  if rest.get(readings_per_page) is some(next) { lines.push("More: readings {part} {next.number}") }
 
   lines.join("\n")
 }

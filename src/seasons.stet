@@ -4,6 +4,7 @@ import ./calendar { TremorNumber }
 import ./dues { due, earned, points_of, predicted, share }
 import ./geology
 import ./observers { Name }
+import ./parts
 import ./scoring
 import ./sheets { Sheet }
 import ./state { State }
@@ -86,7 +87,7 @@ fn close(edit state: State, tremor: TremorNumber) {
   }
 
   truth = state.tremor(tremor)
-  readings = state.board.readings_of(tremor)
+  readings = state.board.readings_of(parts.main_of(tremor))
   for done, reading in readings {
     invariant keeps_what_is_owed(state, old state)
     invariant every name: Name {

@@ -37,7 +37,7 @@ test "a reading is paid once, and a new season starts from nothing" {
   shake(edit state, 25)
   expect state.observer("ann").season_points == 0
   expect state.observer("ann").total_points == 11
-  expect state.board.readings_of(1).is_empty()
+  expect state.board.readings_of(parts.main_of(1)).is_empty()
 }
 
 test "long listings are cut short" {

@@ -7,6 +7,7 @@ import ./geology { Tremor }
 import ./island { Square }
 import ./locate { Reading }
 import ./observers { Name, Observer, Profile }
+import ./parts { Part }
 import ./refusal { Refusal }
 import ./sheets { Sheet }
 
@@ -63,7 +64,7 @@ pub State is saved_state.Stored {
 
     readings_are_final = after.board.readings.all_changes(
       before.board.readings,
-      ((tremor, _), was, now) => was is none or (now is none and not after.tremors.has(tremor)),
+      ((part, _), was, now) => was is none or (now is none and not after.tremors.has(part.tremor)),
     )
     kept_readings_are_final =
       tx.keeps_rule("a reading stays as it is until its tremor is forgotten", readings_are_final)
@@ -71,7 +72,7 @@ pub State is saved_state.Stored {
 
     readings_were_picked = after.board.readings.all_changes(
       before.board.readings,
-      ((tremor, _), _, now) => now is not some(reading) or before.may_publish(tremor, reading),
+      ((part, _), _, now) => now is not some(reading) or before.may_publish(part, reading),
     )
     kept_readings_were_picked =
       tx.keeps_rule("a reading is its observer's own pick of an open tremor", readings_were_picked)
@@ -98,11 +99,13 @@ pub State is saved_state.Stored {
   }
 }
 
-pub fn State.may_publish(self, tremor: TremorNumber, reading: Reading) -> Bool {
-  sheet = @sheets.get((tremor, reading.observer)) else return false
-  calendar.is_open(tremor, @latest) and sheet.traces.any(trace => {
-    trace.stage is :picked(pick) and pick.ring(trace.station) == reading.ring
-  })
+pub fn State.may_publish(self, part: Part, reading: Reading) -> Bool {
+  sheet = @sheets.get((part.tremor, reading.observer)) else return false
+  part.rank == parts.main_rank
+    and calendar.is_open(part.tremor, @latest)
+    and sheet.traces.any(trace => {
+      trace.stage is :picked(pick) and pick.ring(trace.station) == reading.ring
+    })
 }
 
 pub fn State.new() -> State { State {} }
@@ -170,9 +173,9 @@ pub fn State.edit_observer<E>(edit self, name: Name, make_edit: fn(edit Observer
   @observers.put(name, observer)
 }
 
-pub fn State.check_tremor(self, tremor: TremorNumber) {
+pub fn State.check_on_record(self, part: Part) {
   if @latest == 0 { fail Refusal.no_tremor_yet }
-  if not @tremors.has(tremor) { fail Refusal.no_such_tremor(tremor) }
+  if not @tremors.has(part.tremor) { fail Refusal.no_such_tremor(part.tremor, part.rank) }
 }
 
 pub fn State.tremor(self, tremor: TremorNumber) -> Tremor {

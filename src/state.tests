@@ -1,5 +1,6 @@
 // These tests break each rule in `State.rules` on purpose, which the commands never do.
 import ./games { new_game, play, shake }
+import ./parts { main_of, second_of }
 import ./waves { Ring }
 
 const station = Square { column: 8, row: 4 }
@@ -21,24 +22,26 @@ fn is_allowed(make_edit: fn(edit State) fails Refusal) -> Bool {
 }
 
 test "only what an observer has picked can be published in their name" {
-  expect is_allowed(state => { _ = state.board.post(1, "ann", picked_ring) })
-  expect not is_allowed(state => { _ = state.board.post(1, "bob", picked_ring) })
-  expect not is_allowed(state => { _ = state.board.post(2, "ann", picked_ring) })
+  expect is_allowed(state => { _ = state.board.post(main_of(1), "ann", picked_ring) })
+  expect not is_allowed(state => { _ = state.board.post(main_of(1), "bob", picked_ring) })
+  expect not is_allowed(state => { _ = state.board.post(second_of(1), "ann", picked_ring) })
+  expect not is_allowed(state => { _ = state.board.post(main_of(2), "ann", picked_ring) })
   expect not is_allowed(state => {
-    _ = state.board.post(1, "ann", Ring { ..picked_ring, gap: 9 })
+    _ = state.board.post(main_of(1), "ann", Ring { ..picked_ring, gap: 9 })
   })
 }
 
-test "the store refuses a second reading of one trace, and no other" {
+test "the store refuses a second reading of one part from one trace, and no other" {
   var board = Board()
-  first = board.post(1, "ann", picked_ring)
+  first = board.post(main_of(1), "ann", picked_ring)
   again = Reading { ..first, number: 2, ring: Ring { ..picked_ring, gap: 9 } }
-  expect board.readings.has_conflict((1, 2), again)
+  expect board.readings.has_conflict((main_of(1), 2), again)
 
   next_door = Ring { ..picked_ring, station: Square { ..station, row: 5 } }
-  expect not board.readings.has_conflict((2, 1), again)
-  expect not board.readings.has_conflict((1, 2), Reading { ..again, observer: "bob" })
-  expect not board.readings.has_conflict((1, 2), Reading { ..again, ring: next_door })
+  expect not board.readings.has_conflict((main_of(2), 1), again)
+  expect not board.readings.has_conflict((second_of(1), 1), again)
+  expect not board.readings.has_conflict((main_of(1), 2), Reading { ..again, observer: "bob" })
+  expect not board.readings.has_conflict((main_of(1), 2), Reading { ..again, ring: next_door })
 }
 
 test "a reading stays until its tremor is forgotten" {
