@@ -12,7 +12,6 @@ import ./predictions
 import ./protocol { Action, Query }
 import ./refusal { Refusal }
 import ./reports
-import ./sheets { Trace }
 import ./state { State }
 import ./stations
 
@@ -84,16 +83,17 @@ pub fn perform(edit state: State, name: Name, action: Action) -> Text {
   }
 
   // A pick is saved as it was typed.
-  claim if succeeds and action is :pick(tremor, station, pick) {
-    state.sheets.row((tremor, name)) is some(sheet)
-      and sheet.traces.has(Trace { station, stage: :picked(pick) })
+  claim if succeeds and action is :pick(part, station, pick) {
+    state.sheets.row((part.tremor, name)) is some(sheet) and any trace in sheet.traces {
+      trace.station == station and trace.stage(part.rank) == :picked(pick)
+    }
   }
 
   match action {
     :plant(square) => stations.plant(edit state, name, square)
     :lift(square) => stations.lift(edit state, name, square)
-    :pick(tremor, station, pick) => desk.pick(edit state, name, tremor, station, pick)
-    :publish(tremor, station) => desk.publish(edit state, name, tremor, station)
+    :pick(part, station, pick) => desk.pick(edit state, name, part, station, pick)
+    :publish(part, station) => desk.publish(edit state, name, part, station)
     :predict(corners) => predictions.predict(edit state, name, corners)
     :erase(corners) => predictions.erase(edit state, name, corners)
   }

@@ -3,7 +3,8 @@ import ./games { ask, new_game, play, shake }
 import ./protocol { Verb }
 
 const words = [
-  "1", "2", "0", "-1", "75", "i5", "n11", "a1", "z20", "ann", "only", "without", "agreed", "all",
+  "1", "2", "1b", "2b", "b", "0", "-1", "75", "i5", "n11", "a1", "z20", "ann", "only", "without",
+  "agreed", "all",
 ]
 
 // A client finds the end of a reply by the empty line.

@@ -21,7 +21,7 @@ test "a newcomer has no trace of an earlier tremor" {
   shake(edit state)
   state.join("cy", "key", origin: 3)
   _ = play(edit state, "cy", "plant J7")
-  expect ask(state, "cy", "trace 1") fails :not_recorded(1)
+  expect ask(state, "cy", "trace 1") fails :not_recorded(Part { tremor: 1, rank: 0 })
   expect ask(state, none, "trace 1") fails :not_signed_in
 }
 
@@ -31,7 +31,7 @@ test "a tremor closes when four newer ones have come, and is later forgotten" {
   expect ask(state, "ann", "trace 1").starts_with("Tremor 1")
   expect ask(state, "ann", "trace 5") fails :no_such_tremor(5, 0)
   shake(edit state)
-  expect ask(state, "ann", "trace 1") fails :tremor_closed(1)
+  expect ask(state, "ann", "trace 1") fails :tremor_closed(Part { tremor: 1, rank: 0 })
   shake(edit state, 36)
   expect ask(state, "ann", "trace 1") fails :no_such_tremor(1, 0)
   expect state.tremors.size() == 40 and state.sheets.size() == 2
@@ -84,7 +84,7 @@ test "a pick that's left unpublished is lost when its tremor closes" {
   shake(edit state)
   _ = play(edit state, "ann", "pick 1 I5 3 9")
   shake(edit state, 4)
-  expect play(edit state, "ann", "publish 1") fails :tremor_closed(1)
+  expect play(edit state, "ann", "publish 1") fails :tremor_closed(Part { tremor: 1, rank: 0 })
 }
 
 test "the status shows what's left to do" {

@@ -178,6 +178,41 @@ test "a pick is published once, though two connections ask at once" {
   })
 }
 
+test "each part is published once, though four connections ask at once" {
+  with_server(() => {
+    login = ann_picks()
+    for station in ["i5", "n11"] { _ = send("ann", "pick 1b {station} 30 45") }
+    for at in 0..4 { _ = send("client-{at}", login) }
+    names = ["1", "1b", "1", "1b"]
+    replies =
+      simulate(only: [], () => tasks.map_index(4, at => send("client-{at}", "publish {names[at]}")))
+    expect replies.count(reply => reply == "! There's no new pick to publish.") == 2
+    for (part, gap) in [("1", 10), ("1b", 15)] {
+      expect replies.count(reply => reply.count("of tremor {part}: gap {gap} ") == 2) == 1
+      expect send("ann", "readings {part}").starts_with("Tremor {part} is open, with 2 readings.")
+    }
+  })
+}
+
+test "both parts' readings, and a second pick, are still there after the server is killed" {
+  with_server(() => {
+    login = ann_picks()
+    for line in ["publish 1", "pick 1b i5 30 38 2", "publish 1b", "pick 1b n11 0 75"] {
+      expect not send("ann", line).starts_with("!")
+    }
+
+    views = ["trace 1", "readings 1", "readings 1b"]
+    before = views.map(view => send("ann", view))
+    expect before[0].contains("\n1b: Published: gap 8 ")
+      and before[0].contains("\n1b: Picked: gap 75 ")
+
+    kill()
+    start([])
+    _ = send("later", login)
+    expect views.map(view => send("later", view)) == before
+  })
+}
+
 fn expect_both_readings_or_neither(login: Str, reply: Str) {
   wait(30s)  // A save may outlast its connection, and mustn't land between the two looks below.
   _ = send("later", login)

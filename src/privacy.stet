@@ -82,7 +82,7 @@ pub fn no_news_tells(a: State, b: State, viewer: Name?, last_told: TremorNumber)
 pub fn no_action_tells(a: State, b: State, name: Name, action: Action) -> ProofOnly<Bool>
     fails nothing {
   proved require look_alike(a, b, name)
-  proved require if action is :pick(tremor, _, _) { shake_my_needles_alike(a, b, name, tremor) }
+  proved require if action is :pick(part, _, _) { shake_my_needles_alike(a, b, name, part.tremor) }
   claim result
 
   (outcome_a, after_a) = act(a, name, action)

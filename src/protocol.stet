@@ -58,8 +58,8 @@ pub type Query =
 pub type Action =
   | plant(Square)
   | lift(Square)
-  | pick(TremorNumber, Square, Pick)
-  | publish(TremorNumber, Square?)
+  | pick(Part, Square, Pick)
+  | publish(Part, Square?)
   | predict(corners: List<Square>)
   | erase(corners: List<Square>)
 
@@ -77,12 +77,12 @@ pub fn parse(line: [u8]) -> Request {
     (:status, []) => :query(:status)
     (:trace, []) => :query(:trace(none))
     (:trace, [tremor]) => :query(:trace(parse_tremor(tremor)))
-    (:pick, [tremor, station, fast, slow, ..]) if words.size <= 6 => {
+    (:pick, [part, station, fast, slow, ..]) if words.size <= 6 => {
       pick = Pick { arrivals: parse_arrivals(fast, slow), tolerance: parse_tolerance(words.get(5)) }
-      :action(:pick(parse_tremor(tremor), parse_square(station), pick))
+      :action(:pick(parse_part(part), parse_square(station), pick))
     }
-    (:publish, [tremor]) => :action(:publish(parse_tremor(tremor), none))
-    (:publish, [tremor, station]) => :action(:publish(parse_tremor(tremor), parse_square(station)))
+    (:publish, [part]) => :action(:publish(parse_part(part), none))
+    (:publish, [part, station]) => :action(:publish(parse_part(part), parse_square(station)))
     (:readings, []) => :query(:readings(none, 1))
     (:readings, [part]) => :query(:readings(parse_part(part), 1))
     (:readings, [part, first]) => :query(:readings(parse_part(part), parse_number(first)))
@@ -123,8 +123,9 @@ fn parse_part(word: Str) -> Part {
   Part { tremor: TremorNumber.of(number) else fail Refusal.no_such_tremor(number, rank), rank }
 }
 
+// Either part's name stands for the whole tremor.
 fn parse_tremor(word: Str) -> TremorNumber {
-  number = parse_number(word)
+  (number, _) = parse_ranked(word)
   TremorNumber.of(number) else fail Refusal.no_such_tremor(number, parts.main_rank)
 }
 

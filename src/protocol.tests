@@ -19,7 +19,8 @@ test "arrivals have to be on the paper, and in order" {
 
 test "a pick's tolerance is from 1 to 5, and 2 if it's left out" {
   expect parse("pick 1 i5 3 9") == parse("pick 1 i5 3 9 2")
-  expect parse("pick 1 i5 3 9 5") is :action(:pick(1, _, Pick { tolerance: 5, .. }))
+  expect parse("pick 1 i5 3 9 5")
+    is :action(:pick(Part { tremor: 1, rank: 0 }, _, Pick { tolerance: 5, .. }))
   expect parse("pick 1 i5 3 9 {each(0, 6)}") fails :bad_tolerance
   expect parse("pick 1 i5 3 9 2 2") fails :usage(_)
 }

@@ -25,8 +25,8 @@ pub type Refusal =
   | no_station(Square)
   | no_tremor_yet
   | no_such_tremor(Int, Rank)
-  | tremor_closed(Int)
-  | not_recorded(Int)
+  | tremor_closed(Part)
+  | not_recorded(Part)
   | no_trace(Square)
   | nothing_picked
   | already_published(Square)
@@ -59,8 +59,8 @@ pub fn Refusal.message(self) -> Text {
     :no_station(square) => "You have no station at {square}."
     :no_tremor_yet => "Nothing has shaken yet. While you wait, try: practice"
     :no_such_tremor(number, rank) => "There's no tremor {number}{parts.suffix(rank)} on record."
-    :tremor_closed(tremor) => "Tremor {tremor} is closed."
-    :not_recorded(tremor) => "You had no station up during tremor {tremor}."
+    :tremor_closed(part) => "Tremor {part} is closed."
+    :not_recorded(part) => "You had no station up during tremor {part}."
     :no_trace(square) => "You had no station at {square} during that tremor."
     :nothing_picked => "There's no new pick to publish."
     :already_published(square) => "Your reading from {square} is published, and that's final."

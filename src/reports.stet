@@ -28,7 +28,7 @@ fn describe_open_tremor(board: Board, tremor: TremorNumber, own_sheet: Sheet?) -
   count = board.readings.count_under(parts.main_of(tremor)).with_noun("reading", "readings")
   line = "Tremor {tremor} is open, with {count}."
   sheet = own_sheet else return line
-  traces = sheet.traces.map(trace => "{trace.station} {trace.stage.description()}")
+  traces = sheet.traces.map(trace => "{trace.station} {trace.main.description()}")
   "{line} Yours: {traces.join(", ")}"
 }
 

@@ -73,9 +73,14 @@ fn swing(edit rng: random.Rng, signal: F64, noise: F64) -> Int {
   size.round().to_int_clamped(0, max_swing)
 }
 
-// Draws the trace over a ruler of seconds, with F and S under any arrivals that are marked. Each
-// line begins with a border, so none is empty.
-pub fn draw(tremor: Tremor, station: Square, marks: Arrivals?) -> Text {
+// Draws the trace over a ruler of seconds, with F and S under any arrivals that are marked, and f
+// and s under a second quake's. Each line begins with a border, so none is empty.
+pub fn draw(
+  tremor: Tremor,
+  station: Square,
+  marks: Arrivals?,
+  second_marks: Arrivals? = none,
+) -> Text {
   swings = record(tremor, station)
   var lines = List<Text>()
   for line in reverse 0..lines_per_side {
@@ -91,6 +96,10 @@ pub fn draw(tremor: Tremor, station: Square, marks: Arrivals?) -> Text {
   lines.push(paper_line(second => digit(second % 10)))
   if marks is some(marked) {
     lines.push(paper_line(second => mark_symbol(marked, second)))
+  }
+
+  if second_marks is some(marked) {
+    lines.push(paper_line(second => mark_symbol(marked, second).lower_ascii()))
   }
 
   lines.join("\n")

@@ -1,6 +1,8 @@
 // An observer's private record of one tremor, with a trace for each station that stood at the time.
+import server/store
 import ./geology { Source }
 import ./island { Square }
+import ./parts { Rank }
 import ./refusal { Refusal }
 import ./seismogram { Arrivals }
 import ./waves { Ring, Tolerance }
@@ -27,6 +29,11 @@ pub proof fn a_correct_pick_keeps_the_source(pick: Pick, source: Source, station
 
 pub type Stage = blank | picked(Pick) | published(Pick)
 
+pub fn Stage.marks(self) -> Arrivals? {
+  :picked(pick) | :published(pick) = self else return none
+  pick.arrivals
+}
+
 pub fn Stage.description(self) -> Str {
   match self {
     :blank => "to pick"
@@ -35,7 +42,18 @@ pub fn Stage.description(self) -> Str {
   }
 }
 
-pub data Trace { station: Square, stage: Stage = :blank }
+// A trace has a stage for each of the tremor's parts.
+pub data Trace { station: Square, main: Stage = :blank, second: Stage = :blank }
+
+pub Trace is store.Row { main as "stage" }
+
+pub fn Trace.stage(self, rank: Rank) -> Stage {
+  if rank == parts.main_rank { @main } else { @second }
+}
+
+fn Trace.set_stage(edit self, rank: Rank, stage: Stage) {
+  if rank == parts.main_rank { @main = stage } else { @second = stage }
+}
 
 pub data Sheet { traces: List<Trace> }
 
@@ -48,26 +66,26 @@ fn Sheet.position_of(self, station: Square) -> Size {
 }
 
 // A new pick replaces an earlier one, until that's published.
-pub fn Sheet.pick(edit self, station: Square, pick: Pick) -> Trace {
+pub fn Sheet.pick(edit self, rank: Rank, station: Square, pick: Pick) -> Trace {
   edit trace = @traces[@position_of(station)]
-  if trace.stage is :published(_) { fail Refusal.already_published(station) }
-  trace.stage = :picked(pick)
+  if trace.stage(rank) is :published(_) { fail Refusal.already_published(station) }
+  trace.set_stage(rank, :picked(pick))
   trace
 }
 
-pub fn Sheet.picked_stations(self) -> List<Square> {
-  @traces.filter(trace => trace.stage is :picked(_)).map(trace => trace.station)
+pub fn Sheet.picked_stations(self, rank: Rank) -> List<Square> {
+  @traces.filter(trace => trace.stage(rank) is :picked(_)).map(trace => trace.station)
 }
 
 // Returns the ring, for the caller to post on the board.
-pub fn Sheet.publish(edit self, station: Square) -> Ring {
+pub fn Sheet.publish(edit self, rank: Rank, station: Square) -> Ring {
   edit trace = @traces[@position_of(station)]
-  pick = match trace.stage {
+  pick = match trace.stage(rank) {
     :blank => fail Refusal.nothing_picked
     :published(_) => fail Refusal.already_published(station)
     :picked(picked) => picked
   }
 
-  trace.stage = :published(pick)
+  trace.set_stage(rank, :published(pick))
   pick.ring(station)
 }

@@ -101,11 +101,9 @@ pub State is saved_state.Stored {
 
 pub fn State.may_publish(self, part: Part, reading: Reading) -> Bool {
   sheet = @sheets.get((part.tremor, reading.observer)) else return false
-  part.rank == parts.main_rank
-    and calendar.is_open(part.tremor, @latest)
-    and sheet.traces.any(trace => {
-      trace.stage is :picked(pick) and pick.ring(trace.station) == reading.ring
-    })
+  calendar.is_open(part.tremor, @latest) and sheet.traces.any(trace => {
+    trace.stage(part.rank) is :picked(pick) and pick.ring(trace.station) == reading.ring
+  })
 }
 
 pub fn State.new() -> State { State {} }
