@@ -136,24 +136,24 @@ pub fn list_numbers(readings: [Reading]) -> Text {
 
 // Lays the season's maps over each other, so that the faults show as lines of tremors.
 pub fn show_survey(board: Board, latest: TremorNumber, choice: Choice) -> Text {
-  tremors = calendar.season_so_far(latest)
-  choice.check_selectors(tremors.flat_map(tremor => board.readings_of(parts.main_of(tremor))))
+  surveyed = calendar.season_so_far(latest).flat_map(tremor => surveyed_parts(board, tremor))
+  choice.check_selectors(surveyed.flat_map(part => board.readings_of(part)))
 
   var counts = Map<Square, Int>()
-  var pinned = List<Int>(), vague = List<Int>(), conflicting = List<Int>()
-  for tremor in tremors {
-    chosen = choice.apply(board.readings_of(parts.main_of(tremor))) else {
-      conflicting.push(tremor)
+  var pinned = List<Part>(), vague = List<Part>(), conflicting = List<Part>()
+  for part in surveyed {
+    chosen = choice.apply(board.readings_of(part)) else {
+      conflicting.push(part)
       continue
     }
 
     match locate.locate(chosen) {
       :area(squares) if squares.size <= max_pinned_area => {
-        pinned.push(tremor)
+        pinned.push(part)
         for square in squares { counts.increment(square) }
       }
-      :area(_) => vague.push(tremor)
-      :conflict(_) => conflicting.push(tremor)
+      :area(_) => vague.push(part)
+      :conflict(_) => conflicting.push(part)
     }
   }
 
@@ -166,17 +166,23 @@ pub fn show_survey(board: Board, latest: TremorNumber, choice: Choice) -> Text {
     "Survey of season {calendar.season_of(latest)}",
     drawing.draw(),
     "A digit counts the pinned tremors that fit there. Quarries shake too!",
-    "Pinned to {max_pinned_area} squares or fewer: {list_tremors(pinned)}",
-    "Too vague to draw: {list_tremors(vague)}",
+    "Pinned to {max_pinned_area} squares or fewer: {list_parts(pinned)}",
+    "Too vague to draw: {list_parts(vague)}",
   ]
   if conflicting.first() is some(first) {
     hint = if choice is :agreed { "map {first} agreed" } else { "survey agreed" }
-    lines.push("CONFLICT, so not drawn: {list_tremors(conflicting)}. Try: {hint}")
+    lines.push("CONFLICT, so not drawn: {list_parts(conflicting)}. Try: {hint}")
   }
 
   lines.join("\n")
 }
 
-fn list_tremors(tremors: [Int]) -> Text {
-  if tremors.is_empty() { "none" } else { tremors.map(tremor => "{tremor}").join(" ") }
+// A second part counts as one more tremor, once it has a reading.
+fn surveyed_parts(board: Board, tremor: TremorNumber) -> List<Part> {
+  parts.both_of(tremor)
+    .filter(part => part.rank == parts.main_rank or board.readings.count_under(part) > 0)
+}
+
+fn list_parts(listed: [Part]) -> Text {
+  if listed.is_empty() { "none" } else { listed.map(part => "{part}").join(" ") }
 }

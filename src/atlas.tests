@@ -275,7 +275,7 @@ fn symbol_at(reply: Str, square: Str) -> u8 {
 
 // Most stations give a reading, and most readings are near the mark, so areas and conflicts are
 // both common.
-fn publish_some(edit state: State, edit rng: Rng) -> List<Published> {
+fn publish_some(edit state: State, edit rng: Rng, part: Str) -> List<Published> {
   var readings = List<Published>()
   source = grid[rng.below(grid.size)]
   stations = [("ann", "I5"), ("ann", "N11"), ("ann", "F16"), ("bob", "S4"), ("bob", "N11")]
@@ -283,8 +283,8 @@ fn publish_some(edit state: State, edit rng: Rng) -> List<Published> {
     true_gap = (2.0 * distance(source, station)).round().to_int_clamped(0, 75)
     gap = if rng.chance(0.2) { rng.between(0, 75) } else { max(true_gap + rng.between(-1, 1), 0) }
     tolerance = rng.between(1, 5)
-    _ = play(edit state, by, "pick {state.latest} {station} 0 {gap} {tolerance}")
-    _ = play(edit state, by, "publish {state.latest}")
+    _ = play(edit state, by, "pick {part} {station} 0 {gap} {tolerance}")
+    _ = play(edit state, by, "publish {part}")
     readings.push(Published { number: readings.size + 1, by, station, gap, tolerance })
   }
 
@@ -303,19 +303,22 @@ test "a map agrees with a ruler, and a conflict blames readings that contradict"
   set_time_limit(120s)
   var rng = random.new(seed), state = new_game()
   shake(edit state)
-  readings = publish_some(edit state, edit rng)
+  (part, other_part) = if rng.chance(0.5) { ("1", "1b") } else { ("1b", "1") }
+  readings = publish_some(edit state, edit rng, part)
   shake(edit state)
-  _ = publish_some(edit state, edit rng)  // Another tremor's readings mustn't get in.
+
+  // No other part's readings may get in.
+  for other in [other_part, "2", "2b"] { _ = publish_some(edit state, edit rng, other) }
 
   for choice in some_choices(readings, edit rng) {
-    map = ask(state, none, "map 1 {choice}")
+    map = ask(state, none, "map {part} {choice}")
     chosen = chosen_by(choice, readings) else {
-      expect map == report_of_tie(1, readings)
+      expect map == report_of_tie(part, readings)
       continue
     }
 
     area = area_of(chosen)
-    expect map.starts_with("Tremor 1, from {chosen.size} of {readings.size} reading")
+    expect map.starts_with("Tremor {part}, from {chosen.size} of {readings.size} reading")
     if area.is_empty() {
       lines = map.lines()
       expect lines[1] == "CONFLICT: no square fits all of these readings."
@@ -338,9 +341,9 @@ fn left_out(chosen: [Published], readings: [Published]) -> Text {
   if numbers.is_empty() { "" } else { "Left out: {numbers.join(" ")}" }
 }
 
-fn report_of_tie(tremor: Int, readings: [Published]) -> Text {
+fn report_of_tie(part: Str, readings: [Published]) -> Text {
   groups = largest_groups(readings)
-  var report = "Tremor {tremor}, from {readings.size} of {readings.size} readings\n"
+  var report = "Tremor {part}, from {readings.size} of {readings.size} readings\n"
   report.add("CONFLICT: {groups.size} groups of readings agree equally well.\n")
   for group in groups.first_items(5) {
     area = area_of(group)
@@ -349,7 +352,7 @@ fn report_of_tie(tremor: Int, readings: [Published]) -> Text {
   }
 
   if groups.size > 5 { report.add("and {groups.size - 5} more\n") }
-  report + "See one with: map {tremor} only NUMBERS"
+  report + "See one with: map {part} only NUMBERS"
 }
 
 // The chosen reading that this line of a conflict describes.
@@ -377,7 +380,7 @@ test "as wild readings come in, agreed reports each tie, and its area never grow
       if area_before is some(squares) { expect area.all(square => squares.has(square)) }
       area_before = area
     } else {
-      expect map == report_of_tie(1, readings)
+      expect map == report_of_tie("1", readings)
       area_before = none
     }
   }
@@ -386,9 +389,15 @@ test "as wild readings come in, agreed reports each tie, and its area never grow
 test "a survey agrees with a ruler" (seed: u64) {
   set_time_limit(120s)
   var rng = random.new(seed), state = new_game(), season = List<List<Published>>()
-  for _ in 0..4 {
+  var names = List<Text>()
+  for tremor in 1..=4 {
     shake(edit state)
-    season.push(publish_some(edit state, edit rng))
+    for part in ["{tremor}", "{tremor}b"] {
+      readings = publish_some(edit state, edit rng, part)
+      if part.ends_with("b") and readings.is_empty() { continue }
+      names.push(part)
+      season.push(readings)
+    }
   }
 
   for choice in some_choices(season.flat_map(readings => copy readings), edit rng) {
@@ -399,9 +408,9 @@ test "a survey agrees with a ruler" (seed: u64) {
       expect (symbol_at(survey, square).to_digit(10) else 0) == count
     }
 
-    expect tremors_after("Pinned", survey) == tremors_where(areas, size => 1 <= size <= 12)
-    expect tremors_after("Too vague", survey) == tremors_where(areas, size => size > 12)
-    conflicting = tremors_where(areas, size => size == 0)
+    expect tremors_after("Pinned", survey) == tremors_where(names, areas, size => 1 <= size <= 12)
+    expect tremors_after("Too vague", survey) == tremors_where(names, areas, size => size > 12)
+    conflicting = tremors_where(names, areas, size => size == 0)
     expect tremors_after("CONFLICT", survey) == conflicting
     if conflicting.first() is some(first) {
       hint = if choice == "agreed" { "map {first} agreed" } else { "survey agreed" }
@@ -410,11 +419,14 @@ test "a survey agrees with a ruler" (seed: u64) {
   }
 }
 
-fn tremors_after(label: Str, survey: Str) -> List<Int> {
+fn tremors_after(label: Str, survey: Str) -> List<Text> {
   line = survey.lines().first_where(it => it.starts_with(label)) else return []
-  (line.cut(':').1 else "").cut('.').0.words().filter_map(word => word.to_int())
+  (line.cut(':').1 else "").cut('.').0
+    .words()
+    .filter(word => word != "none")
+    .map(word => Text(word))
 }
 
-fn tremors_where(areas: [List<Text>], has_size: fn(Int) -> Bool) -> List<Int> {
-  List.filled_by(areas.size, i => i + 1).filter(tremor => has_size(areas[tremor - 1].size))
+fn tremors_where(names: [Text], areas: [List<Text>], has_size: fn(Int) -> Bool) -> List<Text> {
+  List.filled_by(areas.size, i => i).filter(i => has_size(areas[i].size)).map(i => names[i])
 }

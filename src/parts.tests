@@ -5,6 +5,7 @@ import ./geology { Source, Tremor }
 import ./observers { Name }
 import ./state { State }
 import ./protocol
+import ./island
 
 // Makes the next tremor from quakes at these squares, which begin in these seconds.
 fn shake_with(edit state: State, quakes: [(Str, Int)]) {
@@ -153,6 +154,51 @@ test "a second quake that never happened can be read like any other" {
     "   1  ann: gap 8 +/- 2 s, so 2.75 to 5.25 squares from I5",
   ]
   expect ask(state, "bob", "trace 2").ends_with(" from N11. Began at -18.")
+}
+
+test "the status shows a second part once it has a reading, or I've picked it" {
+  var state = after_tremor_1()
+  bobs_status = ask(state, "bob", "status")
+  expect not bobs_status.contains("1b")
+  _ = play(edit state, "ann", "pick 1b I5 20 41 1")
+  expect ask(state, "ann", "status")
+    .ends_with("G17 to pick\nTremor 1b is open, with 0 readings. Yours: I5 to publish")
+  expect ask(state, "bob", "status") == bobs_status
+
+  expect ask(after_ann_publishes(["1", "1b"]), each(some(Name("bob")), none), "status")
+    .ends_with("\nTremor 1b is open, with 3 readings.")
+  expect ask(after_tremor_2(), "ann", "status").lines()[1..] == [
+    "Tremor 1 is open, with 4 readings. Yours: I5 done, U9 done, G17 done",
+    "Tremor 1b is open, with 4 readings. Yours: I5 done, U9 done, G17 done",
+    "Tremor 2 is open, with 1 reading. Yours: I5 done, U9 to pick, G17 to pick",
+    "Tremor 2b is open, with 1 reading. Yours: I5 done",
+  ]
+}
+
+// Each square of a survey that has a digit, with that digit.
+fn digits_on(survey: Str) -> List<Text> {
+  rows = survey.lines()[2..]
+  island.all_squares().filter_map(square => {
+    "{square}:{try rows[square.row][4 + 2 * square.column].to_digit(10)}"
+  })
+}
+
+test "the survey counts a second part as one more tremor, once it has a reading" {
+  expect not ask(after_ann_publishes(["1"]), "ann", "survey").contains("1b")
+
+  survey = ask(after_ann_publishes(["1", "1b"]), none, "survey")
+  expect digits_on(survey) == ["K8:1", "P12:1", "P13:1"]
+  expect survey.contains("\nPinned to 12 squares or fewer: 1 1b\n")
+}
+
+test "a survey's choice applies to each part separately" {
+  state = after_bobs_mix_up()
+  agreed = ask(state, none, "survey agreed")
+  expect digits_on(agreed) == ["K8:1"]
+  expect agreed.ends_with("\nCONFLICT, so not drawn: 1b. Try: map 1b agreed")
+  expect digits_on(ask(state, none, "survey without {each("bob", "4")}"))
+    == ["K8:1", "P12:1", "P13:1"]
+  expect ask(after_tremor_2(), none, "survey only bob").ends_with("to draw: 1 1b 2 2b")
 }
 
 test "a refusal names the part, unless it's of a trace" {

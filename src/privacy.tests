@@ -17,18 +17,19 @@ fn told(edit state: State, viewer: Name?, line: Str) -> Text {
 
 // Every verb, and the arguments that are likeliest to get at Ann's work on this tremor.
 fn prying_lines(tremor: Int) -> List<Text> {
-  choices = ["agreed", "only ann", "without ann", "only 1 2", "without 1"]
   Verb.all.map(verb => Text(verb.name))
-    + choices.flat_map(choice => ["map {tremor} {choice}", "survey {choice}"])
-    + [
-      "readings {tremor}",
-      "readings {max(tremor - 4, 1)}",
-      "predict K8 M8",
-      "erase L8",
-      "plant I5",
-    ]
-    + ["trace {tremor}", "pick {tremor} I5 3 9", "publish {tremor} I5", "publish {tremor} N11"]
-    + ["pick {tremor} N11 3 9", "publish {tremor}"]
+    + choices.map(choice => "survey {choice}")
+    + ["readings {max(tremor - 4, 1)}", "predict K8 M8", "erase L8", "plant I5"]
+    + lines_about("{tremor}")
+    + lines_about("{tremor}b")
+}
+
+const choices: [Str; 5] = ["agreed", "only ann", "without ann", "only 1 2", "without 1"]
+
+fn lines_about(part: Str) -> List<Text> {
+  choices.map(choice => "map {part} {choice}")
+    + ["readings {part}", "trace {part}", "pick {part} I5 3 9", "publish {part} I5"]
+    + ["publish {part} N11", "pick {part} N11 3 9", "publish {part}"]
 }
 
 // Bob and a visitor try them all in both worlds.
@@ -54,6 +55,7 @@ test "all season, nobody can tell whether I've picked or predicted" {
     for line in [
       "pick {tremor} N11 0 {rng.below(76)}",
       "pick {tremor} I5 3 9",
+      "pick {tremor}b N11 0 {rng.below(76)}",
       "predict K8 M{rng.between(5, 12)}",
       "erase L8",
     ] {
@@ -73,14 +75,17 @@ test "apart from my traces, nothing tells where the faults or an open tremor's s
   for tremor in 21..=24 {
     shake(edit a)
     shake(edit b, seed: seed)
-    for line in ["pick {tremor} I5 3 20 5", "pick {tremor} F16 3 20 5", "publish {tremor}"] {
-      _ = games.play(edit a, "ann", line)
-      _ = games.play(edit b, "ann", line)
+    for part in ["{tremor}", "{tremor}b"] {
+      for line in ["pick {part} I5 3 20 5", "pick {part} F16 3 20 5", "publish {part}"] {
+        _ = games.play(edit a, "ann", line)
+        _ = games.play(edit b, "ann", line)
+      }
+
+      // A pick is answered with its trace, so that reply is left out. Publishing it is compared.
+      _ = games.play(edit a, "bob", "pick {part} T17 3 20 5")
+      _ = games.play(edit b, "bob", "pick {part} T17 3 20 5")
     }
 
-    // A pick is answered with its trace, so that reply is left out. Publishing it is compared.
-    _ = games.play(edit a, "bob", "pick {tremor} T17 3 20 5")
-    _ = games.play(edit b, "bob", "pick {tremor} T17 3 20 5")
     lines = prying_lines(tremor)
       .filter(line => not line.starts_with("trace") and not line.contains("N11 3"))
     expect_nobody_can_tell(edit a, edit b, lines)
@@ -123,8 +128,10 @@ test "only the ink of my traces depends on what shook" (seed: u64) {
   var a = new_game(), b = new_game()
   shake(edit a)
   shake(edit b, seed: seed)
-  for line in ["trace 1", "pick 1 N11 3 9", "trace 1", "publish 1", "trace 1"] {
-    expect without_ink(told(edit a, "bob", line)) == without_ink(told(edit b, "bob", line))
+  for part in ["1", "1b"] {
+    for line in ["trace 1", "pick {part} N11 3 9", "trace 1", "publish {part}", "trace {part}"] {
+      expect without_ink(told(edit a, "bob", line)) == without_ink(told(edit b, "bob", line))
+    }
   }
 }
 

@@ -1,12 +1,12 @@
 // Listings of the tremors, the readings and the scores.
 import ./board { Board }
-import ./calendar { TremorNumber }
+import ./calendar
 import ./geology { Tremor }
 import ./locate { Reading }
 import ./observers { Name, Profile }
 import ./parts { Part }
 import ./scoring
-import ./sheets { Sheet }
+import ./sheets { Trace }
 import ./state { State }
 
 const readings_per_page = 50
@@ -16,20 +16,26 @@ const leaders_shown = 20
 pub fn show_status(state: State, viewer: Name?) -> Text {
   left = calendar.tremors_left_in_season(state.latest).with_noun("tremor", "tremors")
   heading = "Season {calendar.season_of(state.latest)} has {left} to come."
-  lines = calendar.open_tremors(state.latest).map(tremor => {
+  lines = calendar.open_tremors(state.latest).flat_map(tremor => {
     sheet = if viewer is some(name) { state.sheets.get((tremor, name)) } else { none }
-    describe_open_tremor(state.board, tremor, sheet)
+    traces: List<Trace> = sheet?.traces else []
+    parts.both_of(tremor).filter_map(part => describe_open_part(state.board, part, traces))
   })
 
   ([heading] + lines).join("\n")
 }
 
-fn describe_open_tremor(board: Board, tremor: TremorNumber, own_sheet: Sheet?) -> Text {
-  count = board.readings.count_under(parts.main_of(tremor)).with_noun("reading", "readings")
-  line = "Tremor {tremor} is open, with {count}."
-  sheet = own_sheet else return line
-  traces = sheet.traces.map(trace => "{trace.station} {trace.main.description()}")
-  "{line} Yours: {traces.join(", ")}"
+// Most tremors have no second quake, so that part is shown only as far as it's been worked on.
+fn describe_open_part(board: Board, part: Part, own_traces: [Trace]) -> Text? {
+  is_main = part.rank == parts.main_rank
+  count = board.readings.count_under(part)
+  listed = own_traces.filter(trace => is_main or trace.stage(part.rank) is not :blank)
+  if not is_main and count == 0 and listed.is_empty() { return none }
+
+  line = "Tremor {part} is open, with {count.with_noun("reading", "readings")}."
+  if listed.is_empty() { return line }
+  stages = listed.map(trace => "{trace.station} {trace.stage(part.rank).description()}")
+  "{line} Yours: {stages.join(", ")}"
 }
 
 // A reading is judged only when its tremor closes, or players could probe for the source.
