@@ -3,7 +3,7 @@ import ./calendar { TremorNumber }
 import ./geology { Tremor }
 import ./locate { Reading }
 import ./observers { Name }
-import ./parts
+import ./parts { Part, Rank }
 import ./scoring
 import ./state { State }
 
@@ -11,14 +11,19 @@ pub spec fn points_of(state: State, name: Name) -> Int {
   state.observers.row(name)?.total_points else 0
 }
 
-// What an observer's readings of one tremor are worth together.
+// What an observer's readings of one tremor are worth together, in both its parts.
 pub spec fn earned(state: State, tremor: TremorNumber, name: Name) -> Int {
-  truth = state.tremors.row(tremor) else return 0
-  state.board.readings_of(parts.main_of(tremor)).sum(reading => share(reading, truth, name))
+  earned_in(state, Part { tremor, rank: 0 }, name)
+    + earned_in(state, Part { tremor, rank: 1 }, name)
 }
 
-pub spec fn share(reading: Reading, truth: Tremor, name: Name) -> Int {
-  if reading.observer == name { scoring.reading_worth(reading.ring, truth) } else { 0 }
+pub spec fn earned_in(state: State, part: Part, name: Name) -> Int {
+  truth = state.tremors.row(part.tremor) else return 0
+  state.board.readings_of(part).sum(reading => share(reading, part.rank, truth, name))
+}
+
+pub spec fn share(reading: Reading, rank: Rank, truth: Tremor, name: Name) -> Int {
+  if reading.observer == name { scoring.reading_worth(reading.ring, rank, truth) } else { 0 }
 }
 
 // What their prediction is worth, against the faults as they run now.

@@ -1,5 +1,6 @@
 // The hidden truth: where the faults run, and what shakes in each tremor.
 import random { Rng }
+import server/store
 import ./island { Square, squared_distance }
 
 const fault_count = 2
@@ -15,9 +16,21 @@ pub table Cause | description: Str {
 // `start` is when it happens, in seconds from the left edge of the traces.
 pub data Source { cause: Cause, square: Square, start: Int, strength: F64 }
 
-// The first source is the main one. A second is a weaker quake that overlaps it. The seed decides
+// The first source is the main one. A second is a weaker quake that begins later. The seed decides
 // the noise, so that a trace looks the same each time that it's drawn.
-pub data Tremor { sources: List<Source>, noise_seed: u64 }
+pub data Tremor { sources: List<Source>, noise_seed: u64, predates_parts: Bool = false }
+
+// A tremor that was saved before there were parts keeps the rule that it was read under.
+pub Tremor is store.Row {
+  version = 2
+  fn upgrade(take old: TremorV1) -> Tremor {
+    Tremor { sources: old.sources, noise_seed: old.noise_seed, predates_parts: true }
+  }
+}
+
+data TremorV1 { sources: List<Source>, noise_seed: u64 }
+
+pub TremorV1 is store.Row
 
 // Returns the squares that the faults run under. The faults may cross.
 pub fn new_faults(edit rng: Rng) -> List<Square> {

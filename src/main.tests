@@ -243,13 +243,17 @@ test "whatever fails as a tremor closes, its readings are paid once" {
   with_restless_server(() => {
     _ = ann_picks()
     _ = send("ann", "pick 1 i5 0 75")  // No source is this far away.
-    expect send("ann", "publish 1 i5").starts_with("Published")
+    _ = send("ann", "pick 1b i5 0 75")
+    for part in ["1", "1b"] {
+      expect send("ann", "publish {part} i5").starts_with("Published")
+    }
+
     for _ in 2..=4 { _ = next_news("ann") }
     expect send("ann", "scores").ends_with(" 0")
 
     simulate(() => wait(9s))
     wait(20s)
-    expect send("visitor", "scores").ends_with("ann                   -3        -3")
+    expect send("visitor", "scores").ends_with("ann                   -6        -6")
   })
 }
 

@@ -3,7 +3,7 @@ import ./board { Board }
 import ./calendar { TremorNumber }
 import ./geology { Tremor }
 import ./observers { Name }
-import ./parts
+import ./parts { Part }
 import ./predictions
 import ./reports
 import ./state { State }
@@ -12,8 +12,9 @@ import ./state { State }
 pub fn since(state: State, viewer: Name?, last_told: TremorNumber) -> Text {
   var lines = List<Text>()
   if viewer is some(name) {
-    closed = calendar.closed_between(last_told, state.latest)
-    truths = closed.map(tremor => (tremor, state.tremors.get(tremor)))
+    closed =
+      calendar.closed_between(last_told, state.latest).flat_map(tremor => parts.both_of(tremor))
+    truths = closed.map(part => (part, state.tremors.get(part.tremor)))
     lines.append(judgments(state.board, name, truths))
   }
 
@@ -28,13 +29,13 @@ pub fn since(state: State, viewer: Name?, last_told: TremorNumber) -> Text {
 }
 
 // A tremor that has been forgotten has no truth, and no readings either.
-fn judgments(board: Board, name: Name, closed: [(TremorNumber, Tremor?)]) -> List<Text> {
-  closed.filter_map(((tremor, kept)) => {
+fn judgments(board: Board, name: Name, closed: [(Part, Tremor?)]) -> List<Text> {
+  closed.filter_map(((part, kept)) => {
     truth = try kept
-    own = board.readings_by(parts.main_of(tremor), name)
+    own = board.readings_by(part, name)
     if own.is_empty() { return none }
-    judged = own.map(reading => "{reading.ring.station} {reports.judge(reading, truth)}")
-    "Tremor {tremor} has closed. Your readings: {judged.join("; ")}."
+    judged = own.map(reading => "{reading.ring.station} {reports.judge(reading, part, truth)}")
+    "Tremor {part} has closed. Your readings: {judged.join("; ")}."
   })
 }
 

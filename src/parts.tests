@@ -6,6 +6,7 @@ import ./observers { Name }
 import ./state { State }
 import ./protocol
 import ./island
+import ./news
 
 // Makes the next tremor from quakes at these squares, which begin in these seconds.
 fn shake_with(edit state: State, quakes: [(Str, Int)]) {
@@ -199,6 +200,67 @@ test "a survey's choice applies to each part separately" {
   expect digits_on(ask(state, none, "survey without {each("bob", "4")}"))
     == ["K8:1", "P12:1", "P13:1"]
   expect ask(after_tremor_2(), none, "survey only bob").ends_with("to draw: 1 1b 2 2b")
+}
+
+// The lines of news about closed tremors, for someone who was last told of this one.
+fn closings(state: State, name: Name, last_told: Int) -> List<Text> {
+  lines = news.since(state, name, TremorNumber(last_told)).lines().map(line => Text(line))
+  lines.filter(line => line.contains(" has closed."))
+}
+
+fn scores_of(state: State) -> List<Int> {
+  [state.observer("ann").total_points, state.observer("bob").total_points]
+}
+
+test "each part is judged by its own source, and has its own line of news" {
+  var state = after_tremor_2()
+  shake(edit state, 2)
+  expect scores_of(state) == [0, 0]
+
+  shake(edit state)
+  expect closings(state, "ann", 4) == [
+    "* Tremor 1 has closed. Your readings: G17 sound, +5; I5 sound, +5; U9 sound, +5.",
+    "* Tremor 1b has closed. Your readings: G17 sound, +5; I5 sound, +5; U9 sound, +5.",
+  ]
+  expect closings(state, "bob", 4) == [
+    "* Tremor 1 has closed. Your readings: N11 wrong part, -3.",
+    "* Tremor 1b has closed. Your readings: N11 wrong part, -3.",
+  ]
+  expect ask(state, none, each("readings 1", "readings 1b")).ends_with(" N11  (wrong part, -3)")
+  expect scores_of(state) == [30, -6]
+
+  shake(edit state)
+  expect closings(state, "ann", 5) == [
+    "* Tremor 2 has closed. Your readings: I5 sound, +5.",
+    "* Tremor 2b has closed. Your readings: I5 no second quake, -3.",
+  ]
+  expect closings(state, "bob", 5).is_empty()
+  expect ask(state, none, "readings 2b").ends_with(" I5  (no second quake, -3)")
+  expect scores_of(state) == [32, -6]
+  expect closings(state, "ann", 4).map(line => Text(line.cut_text(" has").0))
+    == ["* Tremor 1", "* Tremor 1b", "* Tremor 2", "* Tremor 2b"]
+}
+
+// At N11, the main source's gap is 8, and the second quake's is 6.
+test "a tremor from before there were parts keeps the old rule, for its main readings alone" {
+  (part, gap, new_rule, old_rule) = each(
+    ("1", 9, "sound, +5", "sound, +5"),
+    ("1", 6, "wrong part, -3", "sound, +5"),
+    ("1", 30, "missed, -3", "missed, -3"),
+    ("1b", 6, "sound, +5", "sound, +5"),
+    ("1b", 9, "wrong part, -3", "wrong part, -3"),
+    ("1b", 30, "missed, -3", "missed, -3"),
+  )
+  predates_parts = each(false, true)
+  var state = after_tremor_1()
+  state.tremors.put(1, Tremor { ..state.tremor(1), predates_parts })
+  play_all(edit state, "bob", ["pick {part} N11 0 {gap} 1", "publish {part}"])
+  shake(edit state, 4)
+
+  judgment = if predates_parts { old_rule } else { new_rule }
+  expect closings(state, "bob", 4) == ["* Tremor {part} has closed. Your readings: N11 {judgment}."]
+  expect ask(state, none, "readings {part}").ends_with("({judgment})")
+  expect scores_of(state)[1] == if judgment.starts_with("sound") { 5 } else { -3 }
 }
 
 test "a refusal names the part, unless it's of a trace" {

@@ -1,6 +1,7 @@
 import ./scoring
 import ./sheets { Pick }
 import ./waves { Tolerance }
+import ./parts
 
 test "a drill shows the same trace with its answer" (number: Int) {
   Drill { tremor, station, answer: right } = drill(number)
@@ -38,6 +39,7 @@ test "a drill judges an answer as the game would" (number: Int, tolerance: Toler
     pick = Pick { arrivals: Arrivals { fast: 0, slow }, tolerance }
     verdict = check_answer(number, pick.arrivals).lines().last() else panic("no reply")
     off_by = verdict.words().filter_map(word => word.to_int()).first() else 0
-    expect (off_by <= tolerance) == scoring.is_sound(pick.ring(station), tremor)
+    judgment = scoring.judge(pick.ring(station), parts.main_rank, tremor)
+    expect (off_by <= tolerance) == (judgment is :sound | :wrong_part)
   }
 }

@@ -55,7 +55,7 @@ fn readings_page(part: Part, published: [Reading], truth: Tremor?, first: Int) -
 
   rest = published.filter(reading => reading.number >= first)
   for reading in rest.first_items(readings_per_page) {
-    judgment = if truth is some(known) { "  ({judge(reading, known)})" } else { "" }
+    judgment = if truth is some(known) { "  ({judge(reading, part, known)})" } else { "" }
     lines.push("{reading.describe()}{judgment}")
   }
 
@@ -64,9 +64,9 @@ fn readings_page(part: Part, published: [Reading], truth: Tremor?, first: Int) -
   lines.join("\n")
 }
 
-pub fn judge(reading: Reading, truth: Tremor) -> Text {
-  points = scoring.reading_points(reading.ring, truth)
-  "{if points > 0 { "sound" } else { "missed" }}, {scoring.signed(points)}"
+pub fn judge(reading: Reading, part: Part, truth: Tremor) -> Text {
+  points = scoring.reading_points(reading.ring, part.rank, truth)
+  "{scoring.judge(reading.ring, part.rank, truth).description}, {scoring.signed(points)}"
 }
 
 // The leaders of this season, and the viewer wherever they stand. Equal scores share a place.

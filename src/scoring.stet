@@ -1,16 +1,28 @@
 // What an observer's work is worth.
 must only panic explicitly
 
-import ./geology { Source, Tremor }
+import ./geology { Tremor }
 import ./island { Square, Symbol, squared_distance }
+import ./parts { Rank }
 import ./waves { Ring }
 
 const missed_reading = -3
 
+pub spec fn fits_source(ring: Ring, rank: Int, tremor: Tremor) -> Bool {
+  tremor.sources.get(rank) is some(source) and waves.is_within_tolerance(ring, source.square)
+}
+
+// A reading has to fit its own part's source. An old tremor's main reading may fit either.
+pub spec fn is_sound(ring: Ring, rank: Rank, tremor: Tremor) -> Bool {
+  fits_source(ring, rank, tremor)
+    or (tremor.predates_parts
+      and rank == parts.main_rank
+      and fits_source(ring, parts.second_rank, tremor))
+}
+
 // These two give the amounts that the guide promises, apart from the code that pays them.
-pub spec fn reading_worth(ring: Ring, tremor: Tremor) -> Int {
-  fits_a_source = any source in tremor.sources { waves.is_within_tolerance(ring, source.square) }
-  if fits_a_source { 6 - ring.tolerance } else { -3 }
+pub spec fn reading_worth(ring: Ring, rank: Rank, tremor: Tremor) -> Int {
+  if is_sound(ring, rank, tremor) { 6 - ring.tolerance } else { -3 }
 }
 
 pub spec fn square_worth(square: Square, faults: [Square]) -> Int {
@@ -21,28 +33,55 @@ pub spec fn square_worth(square: Square, faults: [Square]) -> Int {
   if faults.has(square) { 10 } else if touches_a_fault { 3 } else { -4 }
 }
 
-// A reading of an overlapping quake is as sound as one of the main source.
-pub fn is_sound(ring: Ring, tremor: Tremor) -> Bool {
-  tremor.sources.any(source => ring.fits(source.square))
+pub table Judgment | description: Str {
+  sound            | "sound"
+  no_second_quake  | "no second quake"
+  wrong_part       | "wrong part"
+  missed           | "missed"
+}
+
+// Judges a reading of the part that has this rank.
+pub fn judge(ring: Ring, rank: Rank, tremor: Tremor) -> Judgment {
+  claim (result is :sound) == is_sound(ring, rank, tremor)
+  claim (result is :no_second_quake) == (rank == parts.second_rank and tremor.sources.size < 2)
+  claim if result is :wrong_part | :missed {
+    (result is :wrong_part) == fits_source(ring, 1 - rank, tremor)
+  }
+
+  own = tremor.sources.get(rank)
+  if own is some(source) and ring.fits(source.square) { return :sound }
+  if own is none and rank == parts.second_rank { return :no_second_quake }
+  if not (tremor.sources.get(1 - rank) is some(other) and ring.fits(other.square)) {
+    return :missed
+  }
+
+  if tremor.predates_parts and rank == parts.main_rank { :sound } else { :wrong_part }
 }
 
 // A tighter tolerance earns more, from 1 point up to 5.
-pub fn reading_points(ring: Ring, tremor: Tremor) -> Int {
-  claim result == reading_worth(ring, tremor)
-  claim (result > 0)
-    == any source in tremor.sources { waves.is_within_tolerance(ring, source.square) }
+pub fn reading_points(ring: Ring, rank: Rank, tremor: Tremor) -> Int {
+  claim result == reading_worth(ring, rank, tremor)
+  claim (result > 0) == is_sound(ring, rank, tremor)
 
-  if is_sound(ring, tremor) { 6 - ring.tolerance } else { missed_reading }
+  if judge(ring, rank, tremor) is :sound { 6 - ring.tolerance } else { missed_reading }
 }
 
-pub proof fn an_exact_reading_always_earns_points(ring: Ring, tremor: Tremor, source: Source) {
-  require tremor.sources.has(source)
-  require ring.gap == waves.gap_between_waves(source.square, ring.station)
+pub proof fn an_exact_reading_always_earns_points(ring: Ring, rank: Rank, tremor: Tremor) {
+  require rank < tremor.sources.size
+  require ring.gap == waves.gap_between_waves(tremor.sources[rank].square, ring.station)
 
-  claim reading_points(ring, tremor) > 0
+  claim reading_points(ring, rank, tremor) > 0
 
   // This is the reason: an exact gap fits the place that shook.
-  waves.a_ring_agrees_with_the_paper(ring, source.square)
+  waves.a_ring_agrees_with_the_paper(ring, tremor.sources[rank].square)
+}
+
+// Before there were parts, a reading was sound if it fit any source, and was otherwise missed.
+pub proof fn an_old_judgment_stands(ring: Ring, tremor: Tremor) {
+  require tremor.predates_parts and tremor.sources.size <= 2
+
+  spec was_sound = any source in tremor.sources { waves.is_within_tolerance(ring, source.square) }
+  claim judge(ring, parts.main_rank, tremor) == if was_sound { :sound } else { :missed }
 }
 
 pub table Accuracy | points: Int | symbol: Symbol | description: Str {

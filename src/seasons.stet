@@ -1,10 +1,10 @@
 // Moves the island's time on.
 import random { Rng }
 import ./calendar { TremorNumber }
-import ./dues { due, earned, points_of, predicted, share }
+import ./dues { due, earned, earned_in, points_of, predicted, share }
 import ./geology
 import ./observers { Name }
-import ./parts
+import ./parts { Part }
 import ./scoring
 import ./sheets { Sheet }
 import ./state { State }
@@ -86,20 +86,30 @@ fn close(edit state: State, tremor: TremorNumber) {
     points_of(state, name) == points_of(old state, name) + earned(old state, tremor, name)
   }
 
-  truth = state.tremor(tremor)
-  readings = state.board.readings_of(parts.main_of(tremor))
+  pay(edit state, parts.main_of(tremor))
+  pay(edit state, parts.second_of(tremor))
+  _ = state.sheets.remove_range(:under(tremor))
+}
+
+fn pay(edit state: State, part: Part) {
+  claim keeps_what_is_owed(state, old state)
+  claim every name: Name {
+    points_of(state, name) == points_of(old state, name) + earned_in(old state, part, name)
+  }
+
+  truth = state.tremor(part.tremor)
+  readings = state.board.readings_of(part)
   for done, reading in readings {
     invariant keeps_what_is_owed(state, old state)
     invariant every name: Name {
       points_of(state, name)
-        == points_of(old state, name) + readings[..done].sum(paid => share(paid, truth, name))
+        == points_of(old state, name)
+          + readings[..done].sum(paid => share(paid, part.rank, truth, name))
     }
 
-    points = scoring.reading_points(reading.ring, truth)
+    points = scoring.reading_points(reading.ring, part.rank, truth)
     state.edit_observer(reading.observer, observer => observer.award(points))
   }
-
-  _ = state.sheets.remove_range(:under(tremor))
 }
 
 fn end_season(edit state: State) {

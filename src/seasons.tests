@@ -102,8 +102,8 @@ fn Ledger.note_tremor(edit self, tremor: Int, faults: [Square]) {
   @last_season = replace(edit @season, Map())
 }
 
-// Picks a recent tremor, which may have closed, near the true gap of one of its sources. Some picks
-// are left unpublished, and some traces are tried twice.
+// Picks either part of a recent tremor, which may have closed, near the true gap of either source.
+// Some picks are left unpublished, and some traces are tried twice.
 fn try_a_reading(edit state: State, edit ledger: Ledger, edit rng: Rng) {
   (name, stations) = players[rng.below(2)]
   station = square_named(stations[rng.below(3)])
@@ -111,15 +111,20 @@ fn try_a_reading(edit state: State, edit ledger: Ledger, edit rng: Rng) {
   gaps = state.tremor(tremor).sources.map(source => 2.0 * distance(source.square, station))
   gap = (gaps[rng.below(gaps.size)] + F64(rng.between(-5, 5))).to_int_clamped(0, 75)
   tolerance = rng.between(1, 5)
+  (part, own_gap) = if rng.chance(0.6) {
+    ("{tremor}", gaps.get(0))
+  } else {
+    ("{tremor}b", gaps.get(1))
+  }
 
-  _ = play(edit state, name, "pick {tremor} {station} 0 {gap} {tolerance}") catch refusal {
+  _ = play(edit state, name, "pick {part} {station} 0 {gap} {tolerance}") catch refusal {
     expect refusal is :already_published(_) | :tremor_closed(_)
     return
   }
 
   if rng.chance(0.2) { return }
-  _ = play(edit state, name, "publish {tremor} {station}")
-  is_sound = gaps.any(exact => (exact.round() - F64(gap)).abs() <= F64(tolerance))
+  _ = play(edit state, name, "publish {part} {station}")
+  is_sound = own_gap is some(exact) and (exact.round() - F64(gap)).abs() <= F64(tolerance)
   ledger.debts.push(Debt { name, points: if is_sound { 6 - tolerance } else { -3 }, tremor })
 }
 
@@ -143,7 +148,7 @@ test "after each tremor of over two seasons, the scores agree with a plain ledge
   for tremor in 1..=46 {
     ledger.note_tremor(tremor, state.faults)
     shake(edit state, seed: seed)
-    for _ in 0..rng.below(6) { try_a_reading(edit state, edit ledger, edit rng) }
+    for _ in 0..rng.below(10) { try_a_reading(edit state, edit ledger, edit rng) }
     try_a_prediction(edit state, edit ledger, edit rng)
 
     scores = ask(state, none, "scores")

@@ -54,7 +54,7 @@ def read_tremor(bot, stations, tremor):
 
 
 def published(client, tremor):
-    pattern = r" *(\d+)  (\w+): gap (\d+) \+/- (\d) s, .* from (\w+)(?:  \(\w+, (.*)\))?"
+    pattern = r" *(\d+)  (\w+): gap (\d+) \+/- (\d) s, .* from (\w+)(?:  \([\w ]+, (.*)\))?"
     return [re.fullmatch(pattern, line).groups() for line in client.ask(f"readings {tremor}")[1:]]
 
 
