@@ -67,7 +67,7 @@ pub fn answer(state: State, viewer: Name?, query: Query) -> Text {
     :last_faults => predictions.show_last_faults(state, viewer)
     :scores => reports.list_scores(state.profiles(), viewer)
     :practice(drill) => practice.show(drill)
-    :check_practice(drill, guess) => practice.check_answer(drill, guess)
+    :check_practice(drill, rank, guess) => practice.check_answer(drill, rank, guess)
   }
 }
 

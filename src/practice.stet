@@ -3,6 +3,7 @@
 import random
 import ./geology { Source, Tremor }
 import ./island { Square }
+import ./parts { Rank }
 import ./seismogram { Arrivals }
 import ./waves
 
@@ -27,22 +28,23 @@ pub fn show(number: Int) -> Text {
     """
 }
 
-// As in the game, the overlapping quake's gap is as good an answer as the main one's.
-pub fn check_answer(number: Int, guess: Arrivals) -> Text {
+// As in the game, a gap is measured against its own part's source.
+pub fn check_answer(number: Int, rank: Rank, guess: Arrivals) -> Text {
   Drill { tremor, station, answer } = drill(number)
   overlap = if tremor.sources.size > 1 { ", and a weaker quake overlapped it" } else { "" }
   timings = tremor.sources.map(source => describe_waves(source, station))
-  errors = tremor.sources.map(source => {
-    (guess.gap() - waves.gap_between_waves(source.square, station)).abs()
-  })
-
-  error = errors.min() else panic("a tremor has a source")
   """
     That was {tremor.sources[0].cause.description}{overlap}.
     {seismogram.draw(tremor, station, answer)}
     The waves {timings.join("\nThe weaker quake's ")}
-    {if error == 0 { "Your gap is exact." } else { "Your gap is off by {error} s." }}
+    {measure_gap(guess, tremor.sources.get(rank), station)}
     """
+}
+
+fn measure_gap(guess: Arrivals, meant: Source?, station: Square) -> Text {
+  source = meant else return "There was no second quake."
+  error = (guess.gap() - waves.gap_between_waves(source.square, station)).abs()
+  if error == 0 { "Your gap is exact." } else { "Your gap is off by {error} s." }
 }
 
 fn describe_waves(source: Source, station: Square) -> Text {

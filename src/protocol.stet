@@ -53,7 +53,7 @@ pub type Query =
   | last_faults
   | scores
   | practice(Int)
-  | check_practice(Int, Arrivals)
+  | check_practice(Int, Rank, Arrivals)
 
 pub type Action =
   | plant(Square)
@@ -96,9 +96,11 @@ pub fn parse(line: [u8]) -> Request {
     (:faults, []) => :query(:last_faults)
     (:scores, []) => :query(:scores)
     (:practice, []) => :query(:practice(1))
-    (:practice, [drill]) => :query(:practice(parse_number(drill)))
-    (:practice, [drill, fast, slow]) =>
-      :query(:check_practice(parse_number(drill), parse_arrivals(fast, slow)))
+    (:practice, [drill]) => :query(:practice(parse_ranked(drill).0))
+    (:practice, [drill, fast, slow]) => {
+      (number, rank) = parse_ranked(drill)
+      :query(:check_practice(number, rank, parse_arrivals(fast, slow)))
+    }
     (:guide, []) => :query(:guide)
     (:help, []) => :query(:help)
     (:quit, []) => :quit

@@ -12,7 +12,7 @@ test "a name can't be odd" {
 }
 
 test "arrivals have to be on the paper, and in order" {
-  expect parse("practice 2 0 75") == :query(:check_practice(2, Arrivals { fast: 0, slow: 75 }))
+  expect parse("practice 2 0 75") == :query(:check_practice(2, 0, Arrivals { fast: 0, slow: 75 }))
   expect parse("practice 2 {each("0 76", "-1 5", "9 8")}") fails :bad_arrivals
   expect parse("practice 2 {each("x", "99999999999999999999")} 5") fails :bad_number
 }
