@@ -40,6 +40,11 @@ test "the guide and the help fit a terminal" {
   expect ask(new_game(), none, each("guide", "help")).lines().all(line => line.size <= 80)
 }
 
+test "the guide and the help explain a tremor's parts" {
+  text = ask(new_game(), none, each("guide", "help")).words().list().join(" ")
+  expect text.contains(" 7b is ") and text.contains("began first")
+}
+
 // The seed decides the faults and the sources, and `secret` what Ann has done in private.
 fn game_with_secrets(seed: u64, secret: Int) -> State {
   var state = new_game()

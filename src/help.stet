@@ -29,7 +29,13 @@ pub const guide = """
      fault earns 3, and any other costs 4. Then the faults move.
   BEWARE of quarry blasts, whose fast wave is the larger. They earn points, but
      say nothing of the faults. And sometimes a second quake overlaps the first,
-     so there are four arrivals to pair up. Try some now: practice
+     so there are four arrivals to pair up.
+  TELL THEM APART by when they began, which your trace shows for each pick. The
+     main source is the one that began first, even where its waves come later.
+     Every tremor has two parts: 7 is its main source, and 7b is a quake that
+     began later, if there was one. Pick, publish and map 7b just as you do 7.
+     A reading earns points only if it fits its own part's source.
+     Try some now: practice. For a second quake, answer: practice 2b FAST SLOW
   """
 
 pub fn commands() -> Text {
@@ -37,5 +43,7 @@ pub fn commands() -> Text {
   """
     {lines.join("\n")}
     TOL is a tolerance in seconds. A CHOICE is: only 1 3, without bob, or agreed
+    A TREMOR has two parts. 7 is its main source, which began first even where its
+    waves come later, and 7b is a second quake, if any. A practice N takes b too.
     """
 }
