@@ -8,17 +8,17 @@ pub type Selector = number(Int) | observer(Name)
 
 pub type Choice = all | agreed | only(List<Selector>) | without(List<Selector>)
 
-fn Selector.matches(self, reading: Reading) -> Bool {
-  match self {
-    :number(number) => reading.number == number
-    :observer(name) => reading.observer == name
-  }
+// A line may hold hundreds of selectors, which are too many to try on each reading of a survey.
+fn is_selected(selectors: Set<Selector>, reading: Reading) -> Bool {
+  selectors.has(:number(reading.number)) or selectors.has(:observer(reading.observer))
 }
 
-fn is_selected(selectors: [Selector], reading: Reading) -> Bool {
-  claim result == is_listed(reading, selectors)
+// Keeps the readings that are listed, or else those that aren't.
+fn keep(published: [Reading], selectors: [Selector], listed: Bool) -> List<Reading> {
+  claim result == published.filter(reading => is_listed(reading, selectors) == listed)
 
-  selectors.any(selector => selector.matches(reading))
+  wanted = Set.of(selectors)
+  published.filter(reading => is_selected(wanted, reading) == listed)
 }
 
 // A player names a reading by its number, or by who published it.
@@ -51,8 +51,8 @@ pub fn Choice.apply(self, published: [Reading]) -> List<Reading>? {
   match self {
     :all => copy published
     :agreed => locate.largest_agreement(published)
-    :only(selectors) => published.filter(reading => is_selected(selectors, reading))
-    :without(selectors) => published.filter(reading => not is_selected(selectors, reading))
+    :only(selectors) => keep(published, selectors, listed: true)
+    :without(selectors) => keep(published, selectors, listed: false)
   }
 }
 
@@ -105,8 +105,14 @@ pub fn Choice.check_selectors(self, published: [Reading]) {
   claim fails == @has_a_stray_selector(published)
 
   :only(selectors) | :without(selectors) = self else return
-  missing =
-    selectors.first_where(selector => not published.any(each => selector.matches(each))) else return
+  var unmatched = Set.of(selectors)
+  for reading in published {
+    if unmatched.is_empty() { return }
+    unmatched.swap_remove(:number(reading.number))
+    unmatched.swap_remove(:observer(reading.observer))
+  }
+
+  missing = selectors.first_where(selector => unmatched.has(selector)) else return
   match missing {
     :number(number) => fail Refusal.no_such_reading(number)
     :observer(name) => fail Refusal.no_readings_by(name)

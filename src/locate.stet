@@ -21,7 +21,16 @@ pub spec fn is_contradictory(readings: [Reading]) -> Bool {
 fn candidates(readings: [Reading]) -> List<Square> {
   claim every square: Square { result.has(square) == fits_every(readings, square) }
 
-  island.all_squares().filter(square => readings.all(reading => reading.ring.fits(square)))
+  // With the readings outermost, each ring's radii are worked out only once.
+  var area = island.all_squares()
+  for at, reading in readings {
+    invariant every square: Square { area.has(square) == fits_every(readings[..at], square) }
+
+    ring = reading.ring
+    if not area.all(square => ring.fits(square)) { area.retain(square => ring.fits(square)) }
+  }
+
+  area
 }
 
 fn have_conflict(readings: [Reading]) -> Bool {
@@ -46,7 +55,9 @@ pub fn locate(readings: [Reading]) -> Location {
     is_contradictory(blamed) and every reading in blamed { readings.has(reading) }
   }
 
-  if have_conflict(readings) { :conflict(blame(readings)) } else { :area(candidates(readings)) }
+  area = candidates(readings)
+  prove if area.size > 0 { fits_every(readings, area[0]) }
+  if area.is_empty() { :conflict(blame(readings)) } else { :area(area) }
 }
 
 // The new readings may go anywhere in the list, and there may be any number of them.
@@ -142,7 +153,7 @@ pub fn largest_agreement(readings: [Reading]) -> List<Reading>? {
     fitting_a_group(readings, best[0], square)
   }
 
-  if not best.all(square => group.all(reading => reading.ring.fits(square))) { return none }
+  if not group.all(reading => best.all(square => reading.ring.fits(square))) { return none }
   prove every square in best { fits_every(group, square) }
   prove every square: Square {
     if fits_the_most(readings, square) { readings_that_fit(readings, square) == group }
