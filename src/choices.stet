@@ -106,7 +106,11 @@ pub fn Choice.check_selectors(self, published: [Reading]) {
 
   :only(selectors) | :without(selectors) = self else return
   var unmatched = Set.of(selectors)
-  for reading in published {
+  for at, reading in published {
+    invariant every selector in selectors {
+      unmatched.has(selector) == every each in published[..at] { not is_named(each, selector) }
+    }
+
     if unmatched.is_empty() { return }
     unmatched.swap_remove(:number(reading.number))
     unmatched.swap_remove(:observer(reading.observer))

@@ -1,6 +1,7 @@
 // Sends each query and action to the module that carries it out. Nothing here waits, so a whole
 // game can be played on a plain State.
 import ./atlas
+import ./board { Key }
 import ./calendar { TremorNumber }
 import ./desk
 import ./help
@@ -71,6 +72,11 @@ pub fn answer(state: State, viewer: Name?, query: Query) -> Text {
   }
 }
 
+spec fn works_on(action: Action, part: Part) -> Bool {
+  :pick(named, _, _) | :publish(named, _) = action else return false
+  named == part
+}
+
 // If this fails, the caller has to discard the state, as a change to the store does.
 pub fn perform(edit state: State, name: Name, action: Action) -> Text {
   // Nobody publishes for anyone else, or touches their account or their picks.
@@ -80,6 +86,17 @@ pub fn perform(edit state: State, name: Name, action: Action) -> Text {
     if key.1 != name {
       identical(state.sheets.row(key), (old state).sheets.row(key))
     }
+  }
+
+  // Nothing that's done to one part changes another's picks, or the readings that make its map.
+  claim every key: Key {
+    if not works_on(action, key.0) {
+      state.board.readings.row(key) == (old state).board.readings.row(key)
+    }
+  }
+
+  claim every part: Part {
+    if not works_on(action, part) { desk.keeps_picks(state, old state, part, name) }
   }
 
   // A pick is saved as it was typed.

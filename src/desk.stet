@@ -62,6 +62,13 @@ pub spec fn adds_only_own_picks(state: State, before: State, name: Name) -> Bool
   }
 }
 
+// This observer's picks of the part, published or not, are as they were.
+pub spec fn keeps_picks(state: State, before: State, part: Part, name: Name) -> Bool {
+  now = state.sheets.row((part.tremor, name))
+  was = before.sheets.row((part.tremor, name)) else return now is none
+  now is some(sheet) and sheet.has_the_same_picks(was, part.rank)
+}
+
 // With no station named, this publishes all of the part's picks.
 pub fn publish(edit state: State, name: Name, part: Part, only: Square?) -> Text {
   var sheet = open_sheet(state, name, part)
@@ -105,9 +112,11 @@ fn post_picks(
   stations: [Square],
 ) -> Text {
   claim adds_only_picks_on(board, old board, old sheet, part, name)
+  claim sheet.has_the_same_picks(old sheet, 1 - part.rank)
 
   var lines = List<Text>()
   for station in stations {
+    invariant sheet.has_the_same_picks(old sheet, 1 - part.rank)
     invariant every trace in sheet.traces {
       if trace.stage(part.rank) is :picked(_) { (old sheet).traces.has(trace) }
     }

@@ -12,9 +12,8 @@ import ./state { State }
 pub fn since(state: State, viewer: Name?, last_told: TremorNumber) -> Text {
   var lines = List<Text>()
   if viewer is some(name) {
-    closed =
-      calendar.closed_between(last_told, state.latest).flat_map(tremor => parts.both_of(tremor))
-    truths = closed.map(part => (part, state.tremors.get(part.tremor)))
+    closed = calendar.closed_between(last_told, state.latest)
+    truths = closed.map(tremor => (tremor, state.tremors.get(tremor)))
     lines.append(judgments(state.board, name, truths))
   }
 
@@ -29,14 +28,17 @@ pub fn since(state: State, viewer: Name?, last_told: TremorNumber) -> Text {
 }
 
 // A tremor that has been forgotten has no truth, and no readings either.
-fn judgments(board: Board, name: Name, closed: [(Part, Tremor?)]) -> List<Text> {
-  closed.filter_map(((part, kept)) => {
-    truth = try kept
-    own = board.readings_by(part, name)
-    if own.is_empty() { return none }
-    judged = own.map(reading => "{reading.ring.station} {reports.judge(reading, part, truth)}")
-    "Tremor {part} has closed. Your readings: {judged.join("; ")}."
+fn judgments(board: Board, name: Name, closed: [(TremorNumber, Tremor?)]) -> List<Text> {
+  closed.flat_map(((tremor, kept)) => {
+    parts.both_of(tremor).filter_map(part => judge_part(board, name, part, try kept))
   })
+}
+
+fn judge_part(board: Board, name: Name, part: Part, truth: Tremor) -> Text? {
+  own = board.readings_by(part, name)
+  if own.is_empty() { return none }
+  judged = own.map(reading => "{reading.ring.station} {reports.judge(reading, part, truth)}")
+  "Tremor {part} has closed. Your readings: {judged.join("; ")}."
 }
 
 fn announce(state: State, viewer: Name?, tremor: TremorNumber) -> Text {

@@ -1,12 +1,12 @@
 // Listings of the tremors, the readings and the scores.
 import ./board { Board }
-import ./calendar
+import ./calendar { TremorNumber }
 import ./geology { Tremor }
 import ./locate { Reading }
 import ./observers { Name, Profile }
 import ./parts { Part }
 import ./scoring
-import ./sheets { Trace }
+import ./sheets { Sheet, Trace }
 import ./state { State }
 
 const readings_per_page = 50
@@ -16,13 +16,17 @@ const leaders_shown = 20
 pub fn show_status(state: State, viewer: Name?) -> Text {
   left = calendar.tremors_left_in_season(state.latest).with_noun("tremor", "tremors")
   heading = "Season {calendar.season_of(state.latest)} has {left} to come."
-  lines = calendar.open_tremors(state.latest).flat_map(tremor => {
+  lines = calendar.open_tremors(state.latest).map(tremor => {
     sheet = if viewer is some(name) { state.sheets.get((tremor, name)) } else { none }
-    traces: List<Trace> = sheet?.traces else []
-    parts.both_of(tremor).filter_map(part => describe_open_part(state.board, part, traces))
+    describe_open_tremor(state.board, tremor, sheet)
   })
 
   ([heading] + lines).join("\n")
+}
+
+fn describe_open_tremor(board: Board, tremor: TremorNumber, own_sheet: Sheet?) -> Text {
+  traces: List<Trace> = own_sheet?.traces else []
+  parts.both_of(tremor).filter_map(part => describe_open_part(board, part, traces)).join("\n")
 }
 
 // Most tremors have no second quake, so that part is shown only as far as it's been worked on.
@@ -43,11 +47,12 @@ pub fn list_readings(state: State, part: Part, first: Int) -> Text {
   state.check_on_record(part)
   tremor = part.tremor
   truth = if calendar.is_open(tremor, state.latest) { none } else { some(state.tremor(tremor)) }
-  readings_page(part, state.board.readings_of(part), truth, first)
+  readings_page(state.board, part, truth, first)
 }
 
 // While the tremor is open, there's no truth to judge by.
-fn readings_page(part: Part, published: [Reading], truth: Tremor?, first: Int) -> Text {
+fn readings_page(board: Board, part: Part, truth: Tremor?, first: Int) -> Text {
+  published = board.readings_of(part)
   count = published.size.with_noun("reading", "readings")
   var lines: List<Text> = [
     "Tremor {part} is {if truth is none { "open" } else { "closed" }}, with {count}.",

@@ -61,6 +61,12 @@ pub fn Sheet.new(stations: [Square]) -> Sheet {
   Sheet { traces: stations.map(station => Trace { station }) }
 }
 
+pub spec fn Sheet.has_the_same_picks(self, other: Sheet, rank: Rank) -> Bool {
+  @traces.size == other.traces.size and every at, trace in @traces {
+    trace.station == other.traces[at].station and trace.stage(rank) == other.traces[at].stage(rank)
+  }
+}
+
 fn Sheet.position_of(self, station: Square) -> Size {
   @traces.find_where(trace => trace.station == station) else fail Refusal.no_trace(station)
 }
