@@ -116,7 +116,6 @@ fn post_picks(
 
   var lines = List<Text>()
   for station in stations {
-    invariant sheet.has_the_same_picks(old sheet, 1 - part.rank)
     invariant every trace in sheet.traces {
       if trace.stage(part.rank) is :picked(_) { (old sheet).traces.has(trace) }
     }

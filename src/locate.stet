@@ -239,6 +239,7 @@ pub proof fn a_reading_cannot_overturn_a_lead(
     fitting_a_group(later, home, at)
   }
 
+  // Each square keeps its group, and may gain the new reading.
   prove every square: Square {
     readings_that_fit(later, square)
       == readings_that_fit(earlier, square) + readings_that_fit([new], square)
@@ -247,8 +248,6 @@ pub proof fn a_reading_cannot_overturn_a_lead(
   prove every home: Square {
     if before == readings_that_fit(earlier, home) { fits_every(before, at) }
   } by {
-    prove fits_the_most(earlier, home)
-
     // Either `at` led before, or `home` still does. With no tie, they then share a group.
     prove fits_the_most(earlier, at) or fits_the_most(later, home)
   }
