@@ -30,8 +30,8 @@ None.
 
 ## Other rules
 - Every tremor has two parts, whether or not it had a second quake: `7` for the source that began
-  first, and `7b` for a quake that began later. They open, close and are forgotten together, and each
-  numbers its readings from 1. With no tremor named, the latest main part is meant.
+  first, and `7b` for a quake that began later. They open, close and are forgotten together, and
+  each numbers its readings from 1. With no tremor named, the latest main part is meant.
 - A trace belongs to the whole tremor, so `trace 7b` is `trace 7`, refusals included, and the trace
   that answers `pick 7b` is headed `Tremor 7`. A second pick is marked `f` and `s` below any `F` and
   `S`, and its line of text follows the main one's, after `7b: `.
@@ -73,12 +73,13 @@ None.
   tremors. A season ends as the next one's first tremor comes.
 - A reading is sound only if it fits its own part's source. A miss is shown as `no second quake` if
   it's of a second part and none happened, or else as `wrong part` if it fits the other part's
-  source, or else as `missed`. Its judgment is public once the tremor closes, and maps take no notice
-  of it. Each part that I published for gets its own line of news, the main part first.
+  source, or else as `missed`. Its judgment is public once the tremor closes, and maps take no
+  notice of it. Each part that I published for gets its own line of news, the main part first.
 - In a tremor that was saved before there were parts, a main reading is sound if it fits either
   source, whenever it was published. Readings of its second part are judged like any others.
-- `practice 2 FAST SLOW` measures my gap against the main source, and `practice 2b FAST SLOW` against
-  the second quake, or ends by saying that there was none. Both mark the main source's waves.
+- `practice 2 FAST SLOW` measures my gap against the main source, and `practice 2b FAST SLOW`
+  against the second quake, or ends by saying that there was none. Both mark the main source's
+  waves.
 - A prediction covers at most 40 squares, all on land, and a line that would break that is refused
   whole. A square that touches a fault at a corner is beside it.
 - A prediction needs no readings, and a blind one may earn a few points.

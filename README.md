@@ -11,7 +11,8 @@ any line-by-line client can reach.
     nc 127.0.0.1 7000        # in another terminal
 
 The island is saved in `./data`, or in the folder that `--data` names. `--pace 30s` makes tremors
-come faster than the usual three minutes. Nothing is encrypted, players' keys included.
+come faster than the usual three minutes. Nothing is encrypted, players' keys included. An island
+from before tremors had parts opens as it is, but an older build can't open it afterwards.
 
 ## Playing
 
@@ -45,6 +46,11 @@ The waves begin at 13 and 39. The gap grows by two seconds a square, so this was
     survey                   all the season's maps in one
     predict F8 L9 P13        a line where you think a fault runs
 
+Three tremors in ten have a second quake, so every tremor has two parts: `1` for the source that
+began first, and `1b` for a quake that began later. `pick`, `publish`, `readings` and `map` take
+either. Your trace says when each pick's source began, and a reading earns points only if it fits
+its own part's source.
+
 Readings are scored when their tremor closes, four tremors later. Predictions are scored when the
 season of 20 tremors ends, and then the faults move. NOTES.md has the finer rules.
 
@@ -58,7 +64,7 @@ They cover calls that return, and take the store's word for what its tables do.
 
 **Maps**
 - The reply to `map` has a `#` on a square exactly when it fits every chosen reading, and reports a
-  conflict exactly when no square does, or `agreed` meets a tie. The readings are that tremor's rows
+  conflict exactly when no square does, or `agreed` meets a tie. The readings are that part's rows
   on the board, and each choice keeps just those that it should.
 - `map N agreed` reports a conflict exactly when there's more than one largest group of readings
   that share a square. Otherwise it's drawn from the one largest group, and if that leaves any
@@ -77,14 +83,21 @@ They cover calls that return, and take the store's word for what its tables do.
 - The true gap is twice the distance, to the nearest second. A reading fits a square exactly when
   its gap is within its tolerance of that square's true gap. So if my two marks are together off by
   no more than my tolerance, my reading fits the place that shook.
-- `pick` saves the marks and the tolerance that I gave.
+- `pick` saves the marks and the tolerance that I gave, for the part that I named.
+- No action changes the picks or the readings of any part but the one that it names.
+- Only tested: the marks and the lines that show my picks, with when they began.
 - Only tested: that the drawn trace jumps in the true seconds. That's read back from the paper at
   every distance on land, averaged over noise, since noise may hide a wave on any one trace.
 
 **Points**
 - Each tremor adds to my all-time score just what the guide promises for my readings of the tremors
   that it closes, and at a season's end for my prediction, which is then emptied. Each tremor closes
-  once, and no other change moves that score.
+  once, and no other change moves that score. The readings of both parts count.
+- A reading is sound exactly when it fits its own part's source. A miss is `no second quake`,
+  `wrong part` or `missed` just as NOTES.md says. In a tremor that's marked as older than parts, a
+  main reading is judged as it was before.
+- Only tested: that `readings` and the news show those judgments, and that an old island's tremors
+  get that mark and new ones don't.
 - A season's winners are exactly those who finished it on the highest score above zero.
 - Only tested, against a plain ledger: the season's score, and the scores that are shown. The line
   that names the winners is only tested too.
@@ -96,14 +109,14 @@ They cover calls that return, and take the store's word for what its tables do.
   rewritten.
 
 An action never publishes for another observer, or touches their account or picks, and nobody has
-two stations on one square. That a trace gives one reading at most is checked by the store on every
-change, and isn't proved.
+two stations on one square. That a station gives at most one reading of each part is checked by the
+store on every change, and isn't proved.
 
 **Secrets**
-- No reply, refusal or news depends on this season's faults, on an open tremor's sources, or on
-  another observer's picks or prediction. The one exception is that `trace` and `pick` may depend on
-  the tremor that I name, if I recorded it. Picking or predicting changes nothing that anyone else
-  is told, until the prediction is scored.
+- No reply, refusal or news depends on this season's faults, on an open tremor's sources or
+  whether it had a second quake, or on another observer's picks or prediction. The one exception is
+  that `trace` and `pick` may depend on the tremor that I name, if I recorded it. Picking or
+  predicting changes nothing that anyone else is told, until the prediction is scored.
 - The proofs treat a closed tremor's sources as public. That only its judgments are shown is tested.
 - Only tested: that those two replies show nothing of the sources but my own stations' traces, that
   the next tremor copies no secret into view, and that a connection is answered as the observer who
@@ -113,8 +126,10 @@ change, and isn't proved.
 
 The rest is only tested. That includes parsing, signing in, that a valid action is accepted, and
 that confirmed commands survive a crash. test/season.py has two bots play a season on the built
-server, and test/names.py checks that 30 addresses can't take all the names. slow/crowd.py plays a
-season with 2,000 observers, in which the server took 140 MB, and 0.2 s for its slowest query.
+server, test/names.py checks that 30 addresses can't take all the names, and test/old_island.py
+opens an island that was saved before there were parts. slow/crowd.py has 2,000 observers publish
+both parts of every tremor for a season, in which the server took 170 MB, and 0.5 s for its slowest
+query.
 
 ## The code
 
@@ -125,6 +140,6 @@ season with 2,000 observers, in which the server took 140 MB, and 0.2 s for its 
 | island, waves, geology, seismogram | The grid, the physics, the hidden truth and the traces |
 | locate, choices, atlas, chart | Pool readings, and draw the public maps |
 | state, observers, sheets, board | What's saved, and its rules |
-| calendar, seasons, scoring | Close tremors, end seasons, and pay points |
+| calendar, parts, seasons, scoring | Name and close tremors, end seasons, and pay points |
 | dues, privacy | For proofs alone: what each observer is owed, and what they mustn't learn |
 | stations, desk, predictions, reports, practice, news, help | The other commands, and what players are told |
