@@ -128,7 +128,7 @@ The rest is only tested. That includes parsing, signing in, that a valid action 
 that confirmed commands survive a crash. test/season.py has two bots play a season on the built
 server, test/names.py checks that 30 addresses can't take all the names, and test/old_island.py
 opens an island that was saved before there were parts. slow/crowd.py has 2,000 observers publish
-both parts of every tremor for a season, in which the server took 170 MB, and 0.5 s for its slowest
+both parts of every tremor for a season, in which the server took 180 MB, and 0.6 s for its slowest
 query.
 
 ## The code
