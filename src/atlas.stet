@@ -140,7 +140,7 @@ pub fn show_survey(board: Board, latest: TremorNumber, choice: Choice) -> Text {
   choice.check_selectors(surveyed.flat_map(part => board.readings_of(part)))
 
   var counts = Map<Square, Int>()
-  var pinned = List<Part>(), vague = List<Part>(), conflicting = List<Part>()
+  var pinned = List<Part>(), blasts = List<Part>(), vague = List<Part>(), conflicting = List<Part>()
   for part in surveyed {
     chosen = choice.apply(board.readings_of(part)) else {
       conflicting.push(part)
@@ -148,11 +148,12 @@ pub fn show_survey(board: Board, latest: TremorNumber, choice: Choice) -> Text {
     }
 
     match locate.locate(chosen) {
-      :area(squares) if squares.size <= max_pinned_area => {
+      :area(squares) if squares.size > max_pinned_area => vague.push(part)
+      :area(squares) if looks_like_a_blast(part, squares) => blasts.push(part)
+      :area(squares) => {
         pinned.push(part)
         for square in squares { counts.increment(square) }
       }
-      :area(_) => vague.push(part)
       :conflict(_) => conflicting.push(part)
     }
   }
@@ -165,16 +166,22 @@ pub fn show_survey(board: Board, latest: TremorNumber, choice: Choice) -> Text {
   var lines: List<Text> = [
     "Survey of season {calendar.season_of(latest)}",
     drawing.draw(),
-    "A digit counts the pinned tremors that fit there. Quarries shake too!",
+    "A digit counts the pinned tremors that fit there.",
     "Pinned to {max_pinned_area} squares or fewer: {list_parts(pinned)}",
-    "Too vague to draw: {list_parts(vague)}",
   ]
+  if not blasts.is_empty() { lines.push("Blasts, so not drawn: {list_parts(blasts)}") }
+  lines.push("Too vague to draw: {list_parts(vague)}")
   if conflicting.first() is some(first) {
     hint = if choice is :agreed { "map {first} agreed" } else { "survey agreed" }
     lines.push("CONFLICT, so not drawn: {list_parts(conflicting)}. Try: {hint}")
   }
 
   lines.join("\n")
+}
+
+// This has to go by the area, since what really shook may never move a public map.
+fn looks_like_a_blast(part: Part, area: [Square]) -> Bool {
+  part.rank == parts.main_rank and area.any(square => square.ground() is :quarry)
 }
 
 // A second part counts as one more tremor, once it has a reading.

@@ -224,6 +224,8 @@ data Published { number: Int, by: Text, station: Text, gap: Int, tolerance: Int 
 
 const grid = List.filled_by(26 * 20, i => "{Char(u8(65 + i % 26))}{i / 26 + 1}")
 
+const quarries: List<Text> = ["P7", "H13", "S15"]
+
 fn row_of(square: Str) -> Int { square[1..].to_int() else panic("no such square") }
 
 fn distance(a: Str, b: Str) -> F64 {
@@ -274,10 +276,10 @@ fn symbol_at(reply: Str, square: Str) -> u8 {
 }
 
 // Most stations give a reading, and most readings are near the mark, so areas and conflicts are
-// both common.
+// both common. So are areas on and around the quarries.
 fn publish_some(edit state: State, edit rng: Rng, part: Str) -> List<Published> {
   var readings = List<Published>()
-  source = grid[rng.below(grid.size)]
+  source = if rng.chance(0.3) { quarries[rng.below(3)] } else { grid[rng.below(grid.size)] }
   stations = [("ann", "I5"), ("ann", "N11"), ("ann", "F16"), ("bob", "S4"), ("bob", "N11")]
   for (by, station) in rng.sample(stations, rng.between(0, 5)) {
     true_gap = (2.0 * distance(source, station)).round().to_int_clamped(0, 75)
@@ -403,16 +405,20 @@ test "a survey agrees with a ruler" (seed: u64) {
   for choice in some_choices(season.flat_map(readings => copy readings), edit rng) {
     areas = season.map(readings => chosen_by(choice, readings).map(it => area_of(it)) else [])
     survey = ask(state, none, "survey {choice}")
+    tremors = List.filled_by(names.size, i => (names[i], areas[i]))
+    for label in ["Pinned", "Blasts", "Too vague", "CONFLICT"] {
+      expect tremors_after(label, survey)
+        == tremors.filter(((name, area)) => list_for(name, area) == label).map(it => it.0)
+    }
+
+    expect survey.contains("Blasts") == not tremors_after("Blasts", survey).is_empty()
+    pinned = tremors_after("Pinned", survey)
     for square in grid {
-      count = areas.count(area => area.size <= 12 and area.has(square))
+      count = tremors.count(((name, area)) => pinned.has(name) and area.has(square))
       expect (symbol_at(survey, square).to_digit(10) else 0) == count
     }
 
-    expect tremors_after("Pinned", survey) == tremors_where(names, areas, size => 1 <= size <= 12)
-    expect tremors_after("Too vague", survey) == tremors_where(names, areas, size => size > 12)
-    conflicting = tremors_where(names, areas, size => size == 0)
-    expect tremors_after("CONFLICT", survey) == conflicting
-    if conflicting.first() is some(first) {
+    if tremors_after("CONFLICT", survey).first() is some(first) {
       hint = if choice == "agreed" { "map {first} agreed" } else { "survey agreed" }
       expect survey.ends_with(". Try: {hint}")
     }
@@ -427,6 +433,10 @@ fn tremors_after(label: Str, survey: Str) -> List<Text> {
     .map(word => Text(word))
 }
 
-fn tremors_where(names: [Text], areas: [List<Text>], has_size: fn(Int) -> Bool) -> List<Text> {
-  List.filled_by(areas.size, i => i).filter(i => has_size(areas[i].size)).map(i => names[i])
+// How the line that should list this tremor begins.
+fn list_for(name: Str, area: [Text]) -> Str {
+  if area.is_empty() { return "CONFLICT" }
+  if area.size > 12 { return "Too vague" }
+  has_a_quarry = quarries.any(quarry => area.has(quarry))
+  if has_a_quarry and not name.ends_with("b") { "Blasts" } else { "Pinned" }
 }

@@ -51,3 +51,11 @@ pub fn publish_gap(edit state: State, name: Name, station: Str, gap: Int, tolera
   _ = play(edit state, name, "pick {latest} {station} 0 {gap} {tolerance}")
   _ = play(edit state, name, "publish {latest}")
 }
+
+// Each square of a survey that has a digit, with that digit.
+pub fn digits_on(survey: Str) -> List<Text> {
+  rows = survey.lines()[2..]
+  island.all_squares().filter_map(square => {
+    "{square}:{try rows[square.row][4 + 2 * square.column].to_digit(10)}"
+  })
+}

@@ -1,11 +1,10 @@
 // One game with a second quake, in stages that follow each other.
 import random
-import ./games { ask, play, shake, square_named }
+import ./games { ask, digits_on, play, shake, square_named }
 import ./geology { Source, Tremor }
 import ./observers { Name }
 import ./state { State }
 import ./protocol
-import ./island
 import ./news
 
 // Makes the next tremor from quakes at these squares, which begin in these seconds.
@@ -174,14 +173,6 @@ test "the status shows a second part once it has a reading, or I've picked it" {
     "Tremor 2 is open, with 1 reading. Yours: I5 done, U9 to pick, G17 to pick",
     "Tremor 2b is open, with 1 reading. Yours: I5 done",
   ]
-}
-
-// Each square of a survey that has a digit, with that digit.
-fn digits_on(survey: Str) -> List<Text> {
-  rows = survey.lines()[2..]
-  island.all_squares().filter_map(square => {
-    "{square}:{try rows[square.row][4 + 2 * square.column].to_digit(10)}"
-  })
 }
 
 test "the survey counts a second part as one more tremor, once it has a reading" {
