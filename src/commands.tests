@@ -45,6 +45,11 @@ test "the guide and the help explain a tremor's parts" {
   expect text.contains(" 7b is ") and text.contains("began first")
 }
 
+test "the guide says which tremors the survey sets aside" {
+  text = ask(new_game(), none, "guide").words().list().join(" ")
+  expect text.contains("sets aside as a blast any pinned tremor whose area has a quarry in it")
+}
+
 // The seed decides the faults and the sources, and `secret` what Ann has done in private.
 fn game_with_secrets(seed: u64, secret: Int) -> State {
   var state = new_game()

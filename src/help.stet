@@ -28,8 +28,10 @@ pub const guide = """
      season's 20 tremors are over, a square on a fault earns 10, one beside a
      fault earns 3, and any other costs 4. Then the faults move.
   BEWARE of quarry blasts, whose fast wave is the larger. They earn points, but
-     say nothing of the faults. And sometimes a second quake overlaps the first,
-     so there are four arrivals to pair up.
+     say nothing of the faults. The survey sets aside as a blast any pinned
+     tremor whose area has a quarry in it, but never a second part, such as 7b.
+     And sometimes a second quake overlaps the first, so there are four arrivals
+     to pair up.
   TELL THEM APART by when they began, which your trace shows for each pick. The
      main source is the one that began first, even where its waves come later.
      Every tremor has two parts: 7 is its main source, and 7b is a quake that
