@@ -28,9 +28,11 @@ pub fn Square.parse(word: Str) -> Square? {
 // The whole grid, sea included, in reading order.
 pub fn all_squares() -> List<Square> {
   claim every square: Square { result.has(square) }
+  claim every square: Square { result.count_of(square) <= 1 }
 
   squares = List.filled_by(width * height, i => Square { column: i % width, row: i / width })
   prove every square: Square { squares[square.row * width + square.column] == square }
+  prove every i, square in squares { square.row * width + square.column == i }
   squares
 }
 

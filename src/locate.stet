@@ -20,11 +20,13 @@ pub spec fn is_contradictory(readings: [Reading]) -> Bool {
 
 fn candidates(readings: [Reading]) -> List<Square> {
   claim every square: Square { result.has(square) == fits_every(readings, square) }
+  claim every square: Square { result.count_of(square) <= 1 }
 
   // With the readings outermost, each ring's radii are worked out only once.
   var area = island.all_squares()
   for at, reading in readings {
     invariant every square: Square { area.has(square) == fits_every(readings[..at], square) }
+    invariant every square: Square { area.count_of(square) <= 1 }
 
     ring = reading.ring
     if not area.all(square => ring.fits(square)) { area.retain(square => ring.fits(square)) }
@@ -50,6 +52,10 @@ pub spec fn Location.includes(self, square: Square) -> Bool {
 
 pub fn locate(readings: [Reading]) -> Location {
   claim every square: Square { result.includes(square) == fits_every(readings, square) }
+  claim if result is :area(squares) {
+    every square: Square { squares.count_of(square) <= 1 }
+  }
+
   claim (result is :conflict(_)) == is_contradictory(readings)
   claim if result is :conflict(blamed) {
     is_contradictory(blamed) and every reading in blamed { readings.has(reading) }

@@ -66,7 +66,24 @@ pub fn no_query_tells(a: State, b: State, viewer: Name?, query: Query) -> Bool f
 
   claim result
 
-  standings(a) != standings(b) or ask(a, viewer, query) == ask(b, viewer, query)
+  if standings(a) != standings(b) { return true }
+  (told_a, told_b) = (ask(a, viewer, query), ask(b, viewer, query))
+
+  // The search gets stuck if it takes all the kinds of query at once.
+  prove if query is :help { told_a == told_b }
+  prove if query is :guide { told_a == told_b }
+  prove if query is :island { told_a == told_b }
+  prove if query is :status { told_a == told_b }
+  prove if query is :trace(_) { told_a == told_b }
+  prove if query is :readings(_, _) { told_a == told_b }
+  prove if query is :map(_, _) { told_a == told_b }
+  prove if query is :prediction { told_a == told_b }
+  prove if query is :last_faults { told_a == told_b }
+  prove if query is :scores { told_a == told_b }
+  prove if query is :practice(_) { told_a == told_b }
+  prove if query is :check_practice(_, _, _) { told_a == told_b }
+  prove if query is :survey(_) { told_a == told_b }
+  told_a == told_b
 }
 
 pub fn no_news_tells(a: State, b: State, viewer: Name?, last_told: TremorNumber) -> Bool
