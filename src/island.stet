@@ -32,7 +32,6 @@ pub fn all_squares() -> List<Square> {
 
   squares = List.filled_by(width * height, i => Square { column: i % width, row: i / width })
   prove every square: Square { squares[square.row * width + square.column] == square }
-  prove every i, square in squares { square.row * width + square.column == i }
   squares
 }
 

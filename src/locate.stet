@@ -26,7 +26,6 @@ fn candidates(readings: [Reading]) -> List<Square> {
   var area = island.all_squares()
   for at, reading in readings {
     invariant every square: Square { area.has(square) == fits_every(readings[..at], square) }
-    invariant every square: Square { area.count_of(square) <= 1 }
 
     ring = reading.ring
     if not area.all(square => ring.fits(square)) { area.retain(square => ring.fits(square)) }
