@@ -51,6 +51,9 @@ began first, and `1b` for a quake that began later. `pick`, `publish`, `readings
 either. Your trace says when each pick's source began, and a reading earns points only if it fits
 its own part's source.
 
+One tremor in five is a quarry blast. The survey takes a pinned tremor for one if its area has a
+quarry in it, and lists it without drawing it. It never takes a second part for a blast.
+
 Readings are scored when their tremor closes, four tremors later. Predictions are scored when the
 season of 20 tremors ends, and then the faults move. NOTES.md has the finer rules.
 
@@ -76,8 +79,17 @@ They cover calls that return, and take the store's word for what its tables do.
 - When no square fits, the readings that are blamed are among those chosen, and contradict each
   other.
 - Only tested: the lines that list those readings and that each is needed, a map's heading and
-  caption, the groups that a tie counts and lists, how a list of reading numbers is written, that no
-  other map has a `Left out:` line, and all of the survey.
+  caption, the groups that a tie counts and lists, how a list of reading numbers is written, and that
+  no other map has a `Left out:` line.
+
+**The survey**
+- Each tremor that it counts is sorted into exactly one list, by the squares that fit its chosen
+  readings. With none, or a tie, it's a conflict, and with over 12 it's too vague. Otherwise it's a
+  blast if it's a main part and one of those squares is a quarry, and pinned if not.
+- A square's digit counts just the pinned tremors whose areas have that square, with `+` for ten or
+  more. Every other square shows its ground, so only a second part can hide a `Q`.
+- Only tested: which tremors are counted and in what order, how the lists are written out, when a
+  survey is refused, and that the command hands the survey my choice.
 
 **Picks**
 - The true gap is twice the distance, to the nearest second. A reading fits a square exactly when
@@ -128,7 +140,7 @@ The rest is only tested. That includes parsing, signing in, that a valid action 
 that confirmed commands survive a crash. test/season.py has two bots play a season on the built
 server, test/names.py checks that 30 addresses can't take all the names, and test/old_island.py
 opens an island that was saved before there were parts. slow/crowd.py has 2,000 observers publish
-both parts of every tremor for a season, in which the server took 180 MB, and 0.6 s for its slowest
+both parts of every tremor for a season, in which the server took 190 MB, and 0.4 s for its slowest
 query.
 
 ## The code
