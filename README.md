@@ -63,33 +63,34 @@ comes between replies, in lines that begin with `* ` and an empty line after the
 ## What's proved
 
 The proofs start from a parsed command and the name that's signed in, and end at the reply's text.
-They cover calls that return, and take the store's word for what its tables do.
+They cover only commands that run to their end, and take the store's word for what its tables do. An
+*action* is `plant`, `lift`, `pick`, `publish`, `erase`, or `predict` with squares.
 
 **Maps**
 - The reply to `map` has a `#` on a square exactly when it fits every chosen reading, and reports a
-  conflict exactly when no square does, or `agreed` meets a tie. The readings are that part's rows
-  on the board, and each choice keeps just those that it should.
+  conflict exactly when no square does, or `agreed` meets a tie. It starts from all that part's
+  published readings, and each choice keeps just those that it should.
 - `map N agreed` reports a conflict exactly when there's more than one largest group of readings
   that share a square. Otherwise it's drawn from the one largest group, and if that leaves any
   readings unused, it ends with a `Left out:` list that's made from just those.
 - A map is refused only for a tremor that isn't on record, or a name or number that matches nothing.
 - Publishing more never enlarges the area for any choice but `agreed`. If `agreed` has an area both
-  before and after one more reading, that area gains no square. That a newly published reading comes
-  last on the board, as this proof supposes, is only tested.
+  before and after one more reading, that area gains no square. This supposes that a new reading
+  comes last in its part's list, which is only tested.
 - When no square fits, the readings that are blamed are among those chosen, and contradict each
   other.
-- Only tested: the lines that list those readings and that each is needed, a map's heading and
-  caption, the groups that a tie counts and lists, how a list of reading numbers is written, and that
-  no other map has a `Left out:` line.
+- Only tested: that each blamed reading is needed, which groups a tie lists, and the words and
+  numbers around the chart, including that no other map has a `Left out:` line.
 
 **The survey**
-- Each tremor that it counts is sorted into exactly one list, by the squares that fit its chosen
-  readings. With none, or a tie, it's a conflict, and with over 12 it's too vague. Otherwise it's a
-  blast if it's a main part and one of those squares is a quarry, and pinned if not.
-- A square's digit counts just the pinned tremors whose areas have that square, with `+` for ten or
-  more. Every other square shows its ground, so only a second part can hide a `Q`.
-- Only tested: which tremors are counted and in what order, how the lists are written out, when a
-  survey is refused, and that the command hands the survey my choice.
+- Each tremor that it counts is sorted into exactly one list, by its area, which is the squares that
+  fit its chosen readings. An empty area or a tie is a `CONFLICT`, and over 12 squares is
+  `Too vague`. Of the rest, a main part with a quarry in its area goes in `Blasts`, and any other
+  in `Pinned`. That's a guess at the cause: a quake can be set aside, and a misread blast drawn.
+- A square's digit counts just the tremors in `Pinned` whose areas have that square, with `+` for
+  ten or more. Every other square shows its ground, so only a second part can hide a `Q`.
+- Only tested: which tremors are counted, that each list is printed whole, in order and under its
+  own label, when a survey is refused, and that the survey uses the choice that I typed.
 
 **Picks**
 - The true gap is twice the distance, to the nearest second. A reading fits a square exactly when
@@ -97,7 +98,8 @@ They cover calls that return, and take the store's word for what its tables do.
   no more than my tolerance, my reading fits the place that shook.
 - `pick` saves the marks and the tolerance that I gave, for the part that I named.
 - No action changes the picks or the readings of any part but the one that it names.
-- Only tested: the marks and the lines that show my picks, with when they began.
+- Only tested: that `publish` posts just the picks that I meant, each with the tolerance that I
+  gave, and how a trace shows my picks and when they began.
 - Only tested: that the drawn trace jumps in the true seconds. That's read back from the paper at
   every distance on land, averaged over noise, since noise may hide a wave on any one trace.
 
@@ -106,16 +108,16 @@ They cover calls that return, and take the store's word for what its tables do.
   that it closes, and at a season's end for my prediction, which is then emptied. Each tremor closes
   once, and no other change moves that score. The readings of both parts count.
 - A reading is sound exactly when it fits its own part's source. A miss is `no second quake`,
-  `wrong part` or `missed` just as NOTES.md says. In a tremor that's marked as older than parts, a
-  main reading is judged as it was before.
-- Only tested: that `readings` and the news show those judgments, and that an old island's tremors
-  get that mark and new ones don't.
+  `wrong part` or `missed` just as NOTES.md says. In a tremor that was saved before there were
+  parts, a main reading may fit either source. That the main source is the one that began first
+  isn't proved.
 - A season's winners are exactly those who finished it on the highest score above zero.
-- Only tested, against a plain ledger: the season's score, and the scores that are shown. The line
-  that names the winners is only tested too.
+- Only tested: how the season's score adds up, which squares `predict` and `erase` change, which
+  tremors count as saved before parts, and how judgments, scores and winners are shown.
 
 **Every change** keeps these rules, which are also checked before it's saved:
-- A reading is its observer's own pick of an open tremor, and stays as it is until that's forgotten.
+- A reading comes from its observer's own pick of an open tremor, and stays as it is until that
+  tremor is forgotten.
 - A name keeps its key, and time moves on by one tremor at most.
 - The faults move only between seasons, and are revealed just as theirs ends. A tremor is never
   rewritten.
@@ -129,15 +131,16 @@ store on every change, and isn't proved.
   whether it had a second quake, or on another observer's picks or prediction. The one exception is
   that `trace` and `pick` may depend on the tremor that I name, if I recorded it. Picking or
   predicting changes nothing that anyone else is told, until the prediction is scored.
-- The proofs treat a closed tremor's sources as public. That only its judgments are shown is tested.
-- Only tested: that those two replies show nothing of the sources but my own stations' traces, that
-  the next tremor copies no secret into view, and that a connection is answered as the observer who
-  signed in.
+- The proofs treat a closed tremor's sources as public, though its quakes lie on the faults. That
+  nothing of them is shown but the readings' judgments is only tested.
+- Also only tested: that `trace` and `pick` show nothing of the sources but my own stations' traces,
+  that a new tremor brings no secret into view, and that a connection is answered as the observer
+  who signed in.
 - Nothing checks how long a reply takes. Faults and noise come from a fast generator with a random
   64-bit seed, which isn't a cryptographic one.
 
-The rest is only tested. That includes parsing, signing in, that a valid action is accepted, and
-that confirmed commands survive a crash. test/season.py has two bots play a season on the built
+The rest is only tested. That includes parsing, `join` and `login`, that a valid action is accepted,
+and that confirmed commands survive a crash. test/season.py has two bots play a season on the built
 server, test/names.py checks that 30 addresses can't take all the names, and test/old_island.py
 opens an island that was saved before there were parts. slow/crowd.py has 2,000 observers publish
 both parts of every tremor for a season, in which the server took 190 MB, and 0.4 s for its slowest
