@@ -1,14 +1,7 @@
 # Notes
 
 ## Open questions
-1. **Are the quarries where you want them?** The ticket on blasts puts two at O7 and R15, but the
-   island's have always been at P7, H13 and S15. I took that for a miscount by one column, and moved
-   no quarry. Its cases hold with every square one column east. Played as written, cases 3 to 7
-   differ: tremor 2 is pinned to O6 and O7, where there's no quarry, so it's drawn.
-2. **Should an area that's only beside a quarry count as a blast too?** I've said no. It would give
-   those cases their lists and digits as written. But in 200 simulated seasons, at tolerances 1 and
-   2, it hid 14% and 27% of the pinned quakes, up from 2% and 7%, and caught just 95% and 91% of the
-   pinned blasts, up from 94% and 88%.
+None.
 
 ## Rules that must always hold
 1. The public map comes from published readings alone. My private picks and the hidden truth never
@@ -78,6 +71,7 @@
   a quarry in it. By rule 1, what really shook has no say, even once the tremor has closed. So a
   quake whose area has a quarry is set aside, and a blast that's misread to miss its quarry is
   drawn. A second part is never a blast, so its digit may still cover a `Q`.
+- The quarries are at P7, H13 and S15. An area that's only beside one isn't a blast.
 - `Blasts, so not drawn:` lists them rising, between `Pinned` and `Too vague to draw`, and is left
   out if there are none.
 - Stations are public, stand on land, and stay from one season to the next. Different observers may
@@ -98,6 +92,7 @@
   waves.
 - A prediction covers at most 40 squares, all on land, and a line that would break that is refused
   whole. A square that touches a fault at a corner is beside it.
+- `erase` undoes `predict`, so it rubs out the whole line through the squares that I name.
 - A prediction needs no readings, and a blind one may earn a few points.
 - Scores can go below zero. The highest above zero wins the season, and equal scores share it.
 - Each wait between tremors is within a third of the pace. While the server is down, time stands

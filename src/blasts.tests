@@ -1,5 +1,5 @@
 // One game with two blasts, in stages that follow each other. These are the cases of the ticket on
-// blasts, with every square one column east, where the island's quarries are (see NOTES.md).
+// blasts, with every square one column east, where the island's quarries are.
 import ./games { ask, digits_on, play, shake, square_named }
 import ./geology { Cause, Source, Tremor }
 import ./observers { Name }
