@@ -382,3 +382,50 @@ test "a player may be silent for an hour, or take two minutes over a line" {
     expect receive("ann") == "! You've been quiet for a long time. Goodbye.\n\n"
   })
 }
+
+fn with_pace(pace: Duration, scenario: fn()) {
+  scenarios.run(main, settings: ["--listen", "127.0.0.1:8090", "--pace", "{pace}"], scenario)
+}
+
+type Stop = clean | killed | power_cut
+
+fn stop_server(how: Stop) {
+  match how {
+    :clean => send_sigterm()
+    :killed => kill()
+    :power_cut => power_loss()
+  }
+}
+
+// This takes a tenth of a second, and only counts within the first season.
+fn tremors_so_far() -> Int {
+  status = send("counter", "status")
+  scenarios.close("counter")
+  20 - (status.words().get(3)?.to_int() else panic("that isn't a status"))
+}
+
+test "tremors come, though the server never runs for a whole wait" {
+  how = each(Stop.all)
+  with_pace(3s, () => {
+    for _ in 0..4 {
+      wait(1500ms)
+      stop_server(how)
+      start([])
+    }
+
+    wait(500ms)
+    expect 1 <= tremors_so_far() < 4
+  })
+}
+
+test "time spent down brings no tremor" {
+  how = each(Stop.all)
+  with_pace(3s, () => {
+    wait(500ms)
+    stop_server(how)
+    wait(5s)
+    start([])
+    wait(1s)
+    expect send("ann", "status") == "Season 1 has 20 tremors to come."
+  })
+}
