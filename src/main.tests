@@ -397,11 +397,12 @@ fn stop_server(how: Stop) {
   }
 }
 
-// This takes a tenth of a second, and only counts within the first season.
+// This takes a tenth of a second.
 fn tremors_so_far() -> Int {
   status = send("counter", "status")
   scenarios.close("counter")
-  20 - (status.words().get(3)?.to_int() else panic("that isn't a status"))
+  [season, left, ..] = status.words().filter_map(word => word.to_int()) else panic("no status")
+  20 * season - left
 }
 
 test "tremors come, though the server never runs for a whole wait" {
@@ -428,4 +429,50 @@ test "time spent down brings no tremor" {
     wait(1s)
     expect send("ann", "status") == "Season 1 has 20 tremors to come."
   })
+}
+
+// A run's length is in hundredths of the pace. It's too short to hold two tremors.
+type RunLength = Int where 1 <= it <= 60
+
+data Run { length: RunLength, stop: Stop, paces_down: u8 }
+
+// Checks after each run that the wait is within a third of the pace, counting just the time that
+// the server has run.
+fn expect_steady_tremors(pace: Duration, runs: [Run]) {
+  allowed_loss = max(pace / 10, 250ms)
+  with_pace(pace, () => {
+    // Between these lies the time that has to count toward the next tremor.
+    var least = 0s, most = 0s
+    var tremors = 0
+    for run in runs {
+      length = pace * run.length / 100
+      wait(length)
+      now = tremors_so_far()
+      stop_server(run.stop)
+
+      most += length + 150ms  // Asking and stopping take time too.
+      if now == tremors {
+        expect least + length <= pace * 4 / 3
+        least += max(length - allowed_loss, 0s)
+      } else {
+        expect now == tremors + 1 and most >= pace * 2 / 3
+        (least, most) = (0s, length + 300ms)
+      }
+
+      tremors = now
+      wait(pace * Int(run.paces_down), jumps: 1)
+      start([])
+    }
+  })
+}
+
+test "whatever the restarts, each wait is within a third of the pace" (runs: [Run; 12]) {
+  set_time_limit(120s)
+  expect_steady_tremors(1m, runs)
+}
+
+test "runs that are only just longer than a stop may lose still add up" {
+  set_time_limit(120s)
+  (pace, length) = each((1m, RunLength(12)), (1s, RunLength(27)))
+  expect_steady_tremors(pace, List.filled(70, Run { length, stop: :power_cut, paces_down: 1 }))
 }
