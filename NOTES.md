@@ -29,6 +29,8 @@ None.
     the other's picks, readings or map.
 13. Each tremor that the survey counts is in exactly one of its lists.
 14. A square's digit counts just the tremors in the `Pinned` list whose areas have that square.
+15. Time that the server has run brings the next tremor nearer, whatever the restarts, but for the
+    loss that README.md allows each stop. Time spent down never does.
 
 ## Other rules
 - Every tremor has two parts, whether or not it had a second quake: `7` for the source that began
@@ -95,8 +97,10 @@ None.
 - `erase` undoes `predict`, so it rubs out the whole line through the squares that I name.
 - A prediction needs no readings, and a blind one may earn a few points.
 - Scores can go below zero. The highest above zero wins the season, and equal scores share it.
-- Each wait between tremors is within a third of the pace. While the server is down, time stands
-  still.
+- Each wait between tremors is within a third of the pace, in time that the server has run. Its
+  share of the pace is drawn once, and a restart keeps it, even at a new pace.
+- A tremor that's overdue comes as the server starts, and one that couldn't be saved comes soon
+  after saving works again. Either way, the next wait begins from nothing.
 - A name has 2 to 16 letters, digits or `_`, begins with a letter, and is never freed. A lost key
   can't be replaced. Keys travel unencrypted.
 - There's room for 2,000 observers, and an address may try to join 30 times an hour. Once there are

@@ -12,7 +12,13 @@ any line-by-line client can reach.
 
 The island is saved in `./data`, or in the folder that `--data` names. `--pace 30s` makes tremors
 come faster than the usual three minutes. Nothing is encrypted, players' keys included. An island
-from before tremors had parts opens as it is, but an older build can't open it afterwards.
+that an older build saved opens as it is, but that build can't open it afterwards.
+
+The time that the server has run since the last tremor counts toward the next, across restarts. Time
+spent down doesn't. Each stop or crash may lose a tenth of the pace from that count, or a quarter of
+a second if that's more. It can lose more only while saves are failing, or take over half that long.
+If you change the pace, the new one sets the wait, and at most one overdue tremor comes at once. An
+island that was saved without that count begins a fresh wait.
 
 ## Playing
 
@@ -155,6 +161,6 @@ query.
 | island, waves, geology, seismogram | The grid, the physics, the hidden truth and the traces |
 | locate, choices, atlas, chart | Pool readings, and draw the public maps |
 | state, observers, sheets, board | What's saved, and its rules |
-| calendar, parts, seasons, scoring | Name and close tremors, end seasons, and pay points |
+| calendar, parts, waits, seasons, scoring | Name, time and close tremors, end seasons, and pay points |
 | dues, privacy | For proofs alone: what each observer is owed, and what they mustn't learn |
 | stations, desk, predictions, reports, practice, news, help | The other commands, and what players are told |

@@ -13,8 +13,7 @@ import ./privacy
 import ./seasons
 import ./state { database }
 import ./talk
-
-type Pace = Duration where 100ms <= it <= 24h
+import ./waits { Pace }
 
 data Options is cli.Cli {
   listen: net.Address,  // where players connect
@@ -22,16 +21,27 @@ data Options is cli.Cli {
   pace: Pace = 3m,      // the average time between tremors
 }
 
-// Each wait is up to a third shorter or longer than the pace. While the server is down, the island
-// stands still.
 fn keep_trembling(pace: Pace) {
-  while tasks.sleep(pace * (200 + Random.below(201)) / 300) is :woke {
+  while not tasks.is_canceled() { bring_next_tremor(pace) }
+}
+
+// Takes up the saved wait, and saves it now and then until it's over. Each save holds all the time
+// that has elapsed, so the next one makes up for any that fails.
+fn bring_next_tremor(pace: Pace) {
+  latest = database.state().latest
+  var wait = database.state().waits.get(latest) else waits.fresh()
+  began = Clock.monotonic() - wait.elapsed
+  loop {
+    wait.elapsed = Clock.monotonic() - began
     database.change(rules.no_caller(), (state, _) => {
       var rng = random.new(Random.bytes(8).load_le64(0))
-      seasons.tremble(edit state, edit rng)
+      seasons.pass_time(edit state, edit rng, latest, wait, pace)
     }) catch e {
-      Log.line("couldn't save a tremor: {e}")
+      Log.line("couldn't save the island's time: {e}")
     }
+
+    if database.state().latest != latest { return }
+    if tasks.sleep(began + wait.next_save(pace) - Clock.monotonic()) is not :woke { return }
   }
 }
 

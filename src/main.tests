@@ -383,8 +383,13 @@ test "a player may be silent for an hour, or take two minutes over a line" {
   })
 }
 
+fn flags_for(pace: Duration) -> List<Text> { ["--listen", "127.0.0.1:8090", "--pace", "{pace}"] }
+
 fn with_pace(pace: Duration, scenario: fn()) {
-  scenarios.run(main, settings: ["--listen", "127.0.0.1:8090", "--pace", "{pace}"], scenario)
+  scenarios.run(main, autostart: false, () => {
+    start(flags_for(pace))
+    scenario()
+  })
 }
 
 type Stop = clean | killed | power_cut
@@ -475,4 +480,68 @@ test "runs that are only just longer than a stop may lose still add up" {
   set_time_limit(120s)
   (pace, length) = each((1m, RunLength(12)), (1s, RunLength(27)))
   expect_steady_tremors(pace, List.filled(70, Run { length, stop: :power_cut, paces_down: 1 }))
+}
+
+test "a new pace sets the wait, and one overdue tremor comes at once" {
+  with_pace(1h, () => {
+    wait(10m)
+    stop_server(each(Stop.all))
+    start(flags_for(3s))
+    expect tremors_so_far() == 1
+    wait(1500ms)
+    expect tremors_so_far() == 1
+    wait(2500ms)
+    expect tremors_so_far() >= 2
+  })
+}
+
+test "at a slower pace, the time that has run counts for no more than it was" {
+  with_pace(1m, () => {
+    wait(39s)
+    stop_server(each(Stop.all))
+    start(flags_for(2m))
+    wait(40s)
+    expect tremors_so_far() == 0
+  })
+}
+
+test "time that runs while the disk is full still counts" {
+  with_pace(1m, () => {
+    set_disk_fault(:full)
+    wait(200s)
+    expect tremors_so_far() == 0
+    set_disk_fault(:ok)
+    wait(6s)
+    expect tremors_so_far() == 1
+  })
+}
+
+// The first wait's stretch and its elapsed time, as a start would find them on the disk.
+fn saved_wait() -> (Int, Duration) {
+  [row] = scenarios.stored_rows("waits") else panic("there's one wait at a time")
+  [stretch, ms] = row.value.split_in(ascii_set(":,}")).filter_map(word => word.to_int())
+    else panic("that isn't a wait")
+  (stretch, Duration.from_ms(ms))
+}
+
+test "a stop loses no more than it may, and a restart doesn't draw the wait again" {
+  pace = each(1s, 3s, 3m)
+  length = pace * each(3, 9, 11, 19, 29) / 100
+  how = each(Stop.all)
+  scenarios.run(main, autostart: false, () => {
+    var first_stretch: Int? = none, kept = 0s
+    for _ in 0..2 {
+      started = scenarios.now()
+      start(flags_for(pace))
+      wait(length)
+      stop_server(how)
+      uptime = Duration.from_ms(scenarios.now() - started)
+
+      (stretch, elapsed) = saved_wait()
+      expect length - max(pace / 10, 250ms) <= elapsed - kept <= uptime
+      expect stretch == (first_stretch else stretch)
+      (first_stretch, kept) = (stretch, elapsed)
+      wait(pace)
+    }
+  })
 }

@@ -8,6 +8,20 @@ import ./parts { Part }
 import ./scoring
 import ./sheets { Sheet }
 import ./state { State }
+import ./waits { Pace, Wait }
+
+// Keeps the wait that began with tremor `since`, or if it's over, makes the next tremor. Overdue
+// time isn't carried forward.
+pub fn pass_time(edit state: State, edit rng: Rng, since: TremorNumber, wait: Wait, pace: Pace) {
+  // A save that seemed to fail may have ended this wait already.
+  if state.latest != since { return }
+  if wait.is_over(pace) {
+    state.waits.remove(since)
+    tremble(edit state, edit rng)
+  } else {
+    state.waits.put(since, wait)
+  }
+}
 
 // Makes the next tremor, along with all that it brings.
 pub fn tremble(edit state: State, edit rng: Rng) {

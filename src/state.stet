@@ -10,6 +10,7 @@ import ./observers { Name, Observer, Profile }
 import ./parts { Part }
 import ./refusal { Refusal }
 import ./sheets { Sheet }
+import ./waits { Wait }
 
 pub const max_observers = 2_000
 
@@ -35,6 +36,9 @@ pub type State {
 
   // Only an open tremor has sheets.
   pub sheets: store.Table<(TremorNumber, Name), Sheet> = store.Table(),
+
+  // Just the wait since the latest tremor. As a plain field, each save would wake every connection.
+  pub waits: store.Table<TremorNumber, Wait> = store.Table(),
 }
 
 pub State is store.Tables
