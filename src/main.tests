@@ -121,6 +121,17 @@ test "the island trembles every two to four minutes, and everyone is told" {
   })
 }
 
+test "a tremor that comes before I log in doesn't deny my stations" {
+  with_server(() => {
+    login = join("ann")
+    for station in ["i5", "u9", "g17"] { _ = send("ann", "plant {station}") }
+    _ = send("again", "")
+    expect next_news("again") == "* The ground shakes! This is tremor 1. You aren't signed in."
+    _ = send("again", login)
+    expect send("again", "trace").count("Tremor 1 at ") == 3
+  })
+}
+
 test "a trace looks the same after a restart" {
   with_server(() => {
     login = join("ann")
