@@ -44,6 +44,7 @@ None.
 - `status` has a line for `7b` only if it has a published reading, or I've picked it. Its `Yours:`
   lists just the stations that I've picked for it, published or not, and is left out if there are
   none.
+- News of a tremor says whether my stations caught it, or else that I'm not signed in.
 - Whoever asks for a map chooses its readings. With no choice given, it's every published reading of
   that part.
 - A square at sea can be a candidate, though the faults lie under land.

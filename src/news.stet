@@ -42,11 +42,10 @@ fn judge_part(board: Board, name: Name, part: Part, truth: Tremor) -> Text? {
 }
 
 fn announce(state: State, viewer: Name?, tremor: TremorNumber) -> Text {
-  is_recorded = viewer is some(name) and state.sheets.has((tremor, name))
-  advice = if is_recorded {
-    "Your needles caught it: trace {tremor}"
-  } else {
-    "You had no station up."
+  advice = match viewer {
+    none => "You aren't signed in."
+    some(name) if state.sheets.has((tremor, name)) => "Your needles caught it: trace {tremor}"
+    some(_) => "You had no station up."
   }
 
   warning = if calendar.tremors_left_in_season(tremor) == 0 { ", the season's last" } else { "" }
