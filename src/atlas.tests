@@ -418,11 +418,29 @@ test "a survey agrees with a ruler" (seed: u64) {
       expect (symbol_at(survey, square).to_digit(10) else 0) == count
     }
 
+    // It tells of just the parts whose own maps do, and of just those that the ruler does.
+    disputed = names.filter(name => choice == "agreed" and says_left_out(state, name))
+    for at, readings in season {
+      expect disputed.has(names[at])
+        == (choice == "agreed" and (chosen_by(choice, readings) else readings) != readings)
+    }
+
+    note = if disputed.first() is some(first) {
+      "\nReadings were left out of: {disputed.join(" ")}. See: map {first} agreed"
+    } else {
+      ""
+    }
+
+    expect survey.ends_with(note) and survey.count("left out") == note.count("left out")
     if tremors_after("CONFLICT", survey).first() is some(first) {
       hint = if choice == "agreed" { "map {first} agreed" } else { "survey agreed" }
-      expect survey.ends_with(". Try: {hint}")
+      expect survey.ends_with(". Try: {hint}{note}")
     }
   }
+}
+
+fn says_left_out(state: State, part: Str) -> Bool {
+  verdict(state, "map {part} agreed").starts_with("Left out:")
 }
 
 fn tremors_after(label: Str, survey: Str) -> List<Text> {
