@@ -31,6 +31,7 @@ None.
 14. A square's digit counts just the tremors in the `Pinned` list whose areas have that square.
 15. Time that the server has run brings the next tremor nearer, whatever the restarts, but for the
     loss that README.md allows each stop. Time spent down never does.
+16. `survey agreed` tells me of exactly those parts from which it left a reading out.
 
 ## Other rules
 - Every tremor has two parts, whether or not it had a second quake: `7` for the source that began
@@ -77,6 +78,10 @@ None.
 - The quarries are at P7, H13 and S15. An area that's only beside one isn't a blast.
 - `Blasts, so not drawn:` lists them rising, between `Pinned` and `Too vague to draw`, and is left
   out if there are none.
+- `survey agreed` ends with `Readings were left out of:` if any part that it counts has an `agreed`
+  map that ends with `Left out:`, which a tie's doesn't. It names them all in the survey's order,
+  and suggests the first one's map. They stay in their lists, and no digit changes. No other choice
+  has this line.
 - Stations are public, stand on land, and stay from one season to the next. Different observers may
   share a square, and then see the same trace.
 - An overlapping quake's waves may come before the main ones, and its slow wave may, rarely, come

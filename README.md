@@ -50,6 +50,7 @@ The waves begin at 13 and 39. The gap grows by two seconds a square, so this was
     map 1                    the squares that fit everyone's readings, or a conflict
     map 1 agreed             the largest group of readings that agree, unless there's a tie
     survey                   all the season's maps in one
+    survey agreed            the same from each largest group, with a note of any disputes
     predict F8 L9 P13        a line where you think a fault runs
 
 Three tremors in ten have a second quake, so every tremor has two parts: `1` for the source that

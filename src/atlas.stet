@@ -163,8 +163,9 @@ fn surveyed_parts(board: Board, latest: TremorNumber) -> List<Part> {
     .filter(part => part.rank == parts.main_rank or board.readings.count_under(part) > 0)
 }
 
-// A part with the squares that fit its chosen readings. A conflict or a tie has none.
-data Placed { part: Part, area: List<Square> }
+// A part with the squares that fit its chosen readings. A conflict or a tie has none. It's
+// disputed if `agreed` left any of its readings out.
+data Placed { part: Part, area: List<Square>, is_disputed: Bool = false }
 
 fn place_all(board: Board, surveyed: [Part], choice: Choice) -> List<Placed> {
   claim result.size == surveyed.size
@@ -182,9 +183,11 @@ fn place(board: Board, part: Part, choice: Choice) -> Placed {
         and locate.fits_every(chosen, square))
   }
 
-  chosen = choice.apply(board.readings_of(part)) else return Placed { part, area: [] }
+  published = board.readings_of(part)
+  chosen = choice.apply(published) else return Placed { part, area: [] }
+  is_disputed = choice is :agreed and chosen.size < published.size
   match locate.locate(chosen) {
-    :area(squares) => Placed { part, area: squares }
+    :area(squares) => Placed { part, area: squares, is_disputed }
     :conflict(_) => Placed { part, area: [] }
   }
 }
@@ -194,6 +197,7 @@ data Survey {
   blasts: List<Placed> = [],
   vague: List<Placed> = [],
   conflicting: List<Placed> = [],
+  disputed: List<Placed>,  // This is only a note, so each is in a list above too.
 }
 
 spec fn is_pinned_down(placed: Placed) -> Bool { 1 <= placed.area.size <= 12 }
@@ -226,7 +230,7 @@ fn sort_out(surveyed: [Placed]) -> Survey {
 
   claim every it in result.blasts { it.part.rank != parts.second_rank }
 
-  var survey = Survey {}
+  var survey = Survey { disputed: surveyed.filter(it => it.is_disputed) }
   for placed in surveyed {
     if placed.area.is_empty() {
       survey.conflicting.push(placed)
@@ -284,7 +288,7 @@ fn draw_digits(pinned: [Placed]) -> Text {
 }
 
 fn survey_caption(survey: Survey, choice: Choice) -> Text {
-  Survey { pinned, blasts, vague, conflicting } = survey
+  Survey { pinned, blasts, vague, conflicting, disputed } = survey
   var lines: List<Text> = [
     "A digit counts the pinned tremors that fit there.",
     "Pinned to {max_pinned_area} squares or fewer: {list_parts(pinned)}",
@@ -294,6 +298,10 @@ fn survey_caption(survey: Survey, choice: Choice) -> Text {
   if conflicting.first() is some(first) {
     hint = if choice is :agreed { "map {first.part} agreed" } else { "survey agreed" }
     lines.push("CONFLICT, so not drawn: {list_parts(conflicting)}. Try: {hint}")
+  }
+
+  if disputed.first() is some(first) {
+    lines.push("Readings were left out of: {list_parts(disputed)}. See: map {first.part} agreed")
   }
 
   lines.join("\n")

@@ -78,7 +78,9 @@ test "the survey draws pinned tremors, and reports the others" {
   _ = play(edit state, "bob", "pick 2 N11 0 30")
   _ = play(edit state, "bob", "publish 2")
   expect verdict(state, "survey") == "CONFLICT, so not drawn: 2. Try: survey agreed"
-  expect ask(state, none, "survey {each("agreed", "without bob")}") == survey
+  expect ask(state, none, "survey without bob") == survey
+  expect ask(state, none, "survey agreed")
+    == "{survey}\nReadings were left out of: 2. See: map 2 agreed"
 }
 
 test "a season's survey starts empty" {
@@ -192,7 +194,8 @@ test "a further reading settles a tie, and the map says which reading it left ou
   expect lines[0] == "Tremor 1, from 2 of 3 readings"
   expect lines.last_items(2) == ["4 squares fit: F15 G15 E16 E17", "Left out: 2"]
   expect ask(state, none, "map 1 without 2") == lines[..lines.size - 1].join("\n")
-  expect ask(state, none, "survey agreed").ends_with("fewer: 1\nToo vague to draw: none")
+  expect ask(state, none, "survey agreed")
+    .ends_with("fewer: 1\nToo vague to draw: none\nReadings were left out of: 1. See: map 1 agreed")
 }
 
 test "a reading that fits no square is left out" {

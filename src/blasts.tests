@@ -132,8 +132,10 @@ test "a blast in conflict stays in that list, and each choice is judged by its o
     "Too vague to draw: none",
     "CONFLICT, so not drawn: 3. Try: survey agreed",
   ]
-  expect ask(state, "ann", "survey {each("agreed", "without bob")}")
-    == ask(after_another_blast(), "ann", "survey")
+  anns = ask(after_another_blast(), "ann", "survey")
+  expect ask(state, "ann", "survey without bob") == anns
+  expect ask(state, "ann", "survey agreed")
+    == "{anns}\nReadings were left out of: 3. See: map 3 agreed"
 
   bobs = ask(state, "ann", "survey only bob")
   expect digits_on(bobs).is_empty()
@@ -145,7 +147,11 @@ test "a closed blast is still set aside, and its readings earn their points" {
   shake(edit state, 4)
   survey = ask(state, "ann", "survey agreed")
   expect digits_on(survey) == ["L8:1", "Q12:1", "Q13:1"]
-  expect lists_of(survey)[1..] == ["Blasts, so not drawn: 2 3", "Too vague to draw: 4 5 6 7"]
+  expect lists_of(survey)[1..] == [
+    "Blasts, so not drawn: 2 3",
+    "Too vague to draw: 4 5 6 7",
+    "Readings were left out of: 3. See: map 3 agreed",
+  ]
   expect state.observer("ann").total_points == 57
   expect state.observer("bob").total_points == -3
 }
