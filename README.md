@@ -52,6 +52,7 @@ The waves begin at 13 and 39. The gap grows by two seconds a square, so this was
     survey                   all the season's maps in one
     survey agreed            the same from each largest group, with a note of any disputes
     predict F8 L9 P13        a line where you think a fault runs
+    erase L9 P13             rubs out the whole line through them
 
 Three tremors in ten have a second quake, so every tremor has two parts: `1` for the source that
 began first, and `1b` for a quake that began later. `pick`, `publish`, `readings` and `map` take

@@ -50,6 +50,17 @@ test "the guide says which tremors the survey sets aside" {
   expect text.contains("sets aside as a blast any pinned tremor whose area has a quarry in it")
 }
 
+test "the guide and the help say that erase rubs out a line" {
+  expect ask(new_game(), none, "help")
+    .lines()
+    .has("erase SQUARE... | all                 rub out the line through them, or all")
+  expect ask(new_game(), none, "guide")
+    .words()
+    .list()
+    .join(" ")
+    .contains("rub out the line through them: erase")
+}
+
 // The seed decides the faults and the sources, and `secret` what Ann has done in private.
 fn game_with_secrets(seed: u64, secret: Int) -> State {
   var state = new_game()

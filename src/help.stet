@@ -27,6 +27,8 @@ pub const guide = """
   6. PREDICT the two buried faults: survey, and then predict F8 L9 P13. When the
      season's 20 tremors are over, a square on a fault earns 10, one beside a
      fault earns 3, and any other costs 4. Then the faults move.
+     To undo a prediction, name its squares, and you rub out the line through
+     them: erase F8 L9. To trim just one end: erase F8. Or start over: erase all
   BEWARE of quarry blasts, whose fast wave is the larger. They earn points, but
      say nothing of the faults. The survey sets aside as a blast any pinned
      tremor whose area has a quarry in it, but never a second part, such as 7b.

@@ -14,6 +14,17 @@ test "a prediction is drawn and erased along lines, within its limit" {
   expect play(edit state, "ann", "erase all").contains("on 0 of the 40 squares")
 }
 
+test "erase rubs out one square, or the whole line through several" {
+  var state = new_game()
+  for line in ["predict F8 L8", "erase F8", "erase L8", "erase H8 J8"] {
+    _ = play(edit state, "ann", line)
+  }
+
+  expect state.observer("ann").prediction == Set.of([square("G8"), square("K8")])
+  _ = play(edit state, "ann", "predict F8 L8")
+  expect play(edit state, "ann", "erase F8 L8").contains("on 0 of the 40 squares")
+}
+
 test "a prediction is settled once, against the faults of its own season" {
   var state = new_game()
   shake(edit state, 20)

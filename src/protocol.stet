@@ -25,7 +25,7 @@ pub table Verb | arguments: Str                  | purpose: Str {
   map          | "[TREMOR [CHOICE]]"             | "see the squares that fit its readings"
   survey       | "[CHOICE]"                      | "see all the season's maps in one"
   predict      | "[SQUARE...]"                   | "draw a fault through these squares"
-  erase        | "SQUARE... | all"               | "rub out some or all of that"
+  erase        | "SQUARE... | all"               | "rub out the line through them, or all"
   faults       | ""                              | "see the last season's faults"
   scores       | ""                              | "see who leads the season"
   practice     | "[N [FAST SLOW]]"               | "try a practice trace, and check it"
