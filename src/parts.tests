@@ -261,6 +261,7 @@ test "a refusal names the part, unless it's of a trace" {
   line = each("map 9b", "readings 9b", "pick 9b I5 3 9", "publish 9b")
   expect refusal_of(state, "ann", line) == "There's no tremor 9b on record."
   expect refusal_of(state, "ann", "trace 9b") == "There's no tremor 9 on record."
+  expect refusal_of(state, "ann", "map 99") == "There's no tremor 99 on record."
 
   shake(edit state, 3)
   expect refusal_of(state, "ann", "pick 1b I5 20 41") == "Tremor 1b is closed."

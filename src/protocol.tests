@@ -30,3 +30,27 @@ test "a second part is a tremor's number and one b" {
   expect parse("map {each("1c", "b", "1bb", "b1")}") fails :bad_number
   expect parse("readings -1b") fails :no_such_tremor(-1, 1)
 }
+
+fn refusal_of(line: Str) -> Text {
+  _ = parse(line) catch refusal { return refusal.message() }
+  "none"
+}
+
+const not_a_part = "That should be a number such as 7, or 7b for a second quake."
+
+test "a mistyped part is told of both forms" {
+  line = each(
+    "map 1c",
+    "map agreed",
+    "trace x",
+    "readings 1c",
+    "pick 1c I5 10 20",
+    "publish 1c",
+    "practice 2c",
+  )
+  expect refusal_of(line) == not_a_part
+}
+
+test "where a b isn't allowed, a number has to be whole" {
+  expect refusal_of(each("pick 1 I5 x 20", "readings 1 x")) == "That should be a whole number."
+}
