@@ -54,3 +54,26 @@ test "a mistyped part is told of both forms" {
 test "where a b isn't allowed, a number has to be whole" {
   expect refusal_of(each("pick 1 I5 x 20", "readings 1 x")) == "That should be a whole number."
 }
+
+// Tries every verb with up to five numbers and squares, and so finds for itself where a b may go.
+// A key is left out, since any word may be one.
+test "a refusal offers 7b exactly where 7b is allowed" {
+  typo = each("1c", "b", "1bb", "b1", "1.5", "agreed", "99999999999999999999b", "é")
+  for verb in Verb.all.filter(verb => verb is not :login) {
+    for size in 1..=5 {
+      for squares in 0..1 << size {
+        words = List.filled_by(size, at => Text(if (squares >> at) % 2 == 1 { "i5" } else { "2" }))
+        if refusal_of("{verb.name} {words.join(" ")}") != "none" { continue }
+        for at in 0..size {
+          allows_b = refusal_of(line_with(verb, words, at, "7b")) == "none"
+          expect (refusal_of(line_with(verb, words, at, typo)) == not_a_part) == allows_b
+        }
+      }
+    }
+  }
+}
+
+fn line_with(verb: Verb, take words: List<Text>, at: Size, word: Str) -> Text {
+  words[at] = word
+  "{verb.name} {words.join(" ")}"
+}
