@@ -37,6 +37,7 @@ None.
 - Every tremor has two parts, whether or not it had a second quake: `7` for the source that began
   first, and `7b` for a quake that began later. They open, close and are forgotten together, and
   each numbers its readings from 1. With no tremor named, the latest main part is meant.
+- Wherever `7b` is allowed, a word of neither form is refused with a reminder of both.
 - A trace belongs to the whole tremor, so `trace 7b` is `trace 7`, refusals included, and the trace
   that answers `pick 7b` is headed `Tremor 7`. A second pick is marked `f` and `s` below any `F` and
   `S`, and its line of text follows the main one's, after `7b: `.

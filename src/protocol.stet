@@ -116,8 +116,8 @@ fn parse_number(word: Str) -> Int { word.to_int() else fail Refusal.bad_number }
 
 // Reads 7 or 7b.
 fn parse_ranked(word: Str) -> (Int, Rank) {
-  digits = word.strip_suffix("b") else return (parse_number(word), parts.main_rank)
-  (parse_number(digits), parts.second_rank)
+  number = word.trim_suffix("b").to_int() else fail Refusal.bad_part
+  (number, if word.ends_with("b") { parts.second_rank } else { parts.main_rank })
 }
 
 fn parse_part(word: Str) -> Part {

@@ -27,7 +27,7 @@ test "a pick's tolerance is from 1 to 5, and 2 if it's left out" {
 
 test "a second part is a tremor's number and one b" {
   expect parse("map {each("1b", "1B")}") == :query(:map(parts.second_of(1), :all))
-  expect parse("map {each("1c", "b", "1bb", "b1")}") fails :bad_number
+  expect parse("map {each("1c", "b", "1bb", "b1")}") fails :bad_part
   expect parse("readings -1b") fails :no_such_tremor(-1, 1)
 }
 

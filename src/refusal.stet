@@ -16,6 +16,7 @@ pub type Refusal =
   | not_signed_in
   | bad_square
   | bad_number
+  | bad_part
   | bad_arrivals
   | bad_tolerance
   | bad_choice
@@ -50,6 +51,7 @@ pub fn Refusal.message(self) -> Text {
     :not_signed_in => "Only an observer can do that. Type: join NAME"
     :bad_square => "A square is a letter and a number, from A1 to Z20."
     :bad_number => "That should be a whole number."
+    :bad_part => "That should be a number such as 7, or 7b for a second quake."
     :bad_arrivals => "Arrivals are seconds from 0 to 75, and the fast wave's comes first."
     :bad_tolerance => "A tolerance is from 1 to 5 seconds."
     :bad_choice => "Choose readings like this: only 1 3, without bob, or agreed"
