@@ -1,7 +1,8 @@
 # Notes
 
 ## Open questions
-None.
+1. **Is a score a count, and so written with a comma?** I've said yes, since the winner's points
+   already had one. A place in `scores` and a season's number aren't counts, so they have none.
 
 ## Rules that must always hold
 1. The public map comes from published readings alone. My private picks and the hidden truth never
@@ -108,6 +109,8 @@ None.
   share of the pace is drawn once, and a restart keeps it, even at a new pace.
 - A tremor that's overdue comes as the server starts, and one that couldn't be saved comes soon
   after saving works again. Either way, the next wait begins from nothing.
+- Counts have a comma between their thousands. Numbers that I may type back, such as a reading's, a
+  tremor's or a drill's, never do.
 - A name has 2 to 16 letters, digits or `_`, begins with a letter, and is never freed. A lost key
   can't be replaced. Keys travel unencrypted.
 - There's room for 2,000 observers, and an address may try to join 30 times an hour. Once there are

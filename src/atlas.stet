@@ -63,7 +63,8 @@ pub fn show_map(board: Board, part: Part, choice: Choice) -> Text {
 }
 
 fn heading_for(part: Part, used: [Reading], published: [Reading]) -> Text {
-  "Tremor {part}, from {used.size} of {published.size.with_noun("reading", "readings")}"
+  total = published.size.with_noun("reading", "readings")
+  "Tremor {part}, from {used.size.with_commas()} of {total}"
 }
 
 fn all_but(chosen: [Reading], published: [Reading]) -> List<Reading> {
@@ -131,7 +132,7 @@ fn report_tie(part: Part, published: [Reading]) -> Text {
 pub fn list_numbers(readings: [Reading]) -> Text {
   numbers = readings.first_items(max_listed_readings).map(reading => "{reading.number}").join(" ")
   unlisted = readings.size - max_listed_readings
-  if unlisted > 0 { "{numbers} and {unlisted} more" } else { numbers }
+  if unlisted > 0 { "{numbers} and {unlisted.with_commas()} more" } else { numbers }
 }
 
 // Lays the season's maps over each other, so that the faults show as lines of tremors.

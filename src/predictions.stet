@@ -65,12 +65,13 @@ pub fn outcome(state: State, viewer: Name?) -> Text {
   name = viewer else return result
   last = state.observer(name).last_season
   earned = scoring.prediction_points(last.prediction, state.revealed_faults)
-  "{result} Your prediction earned {scoring.signed(earned)}, and you finished on {last.points}."
+  score = last.points.with_commas()
+  "{result} Your prediction earned {scoring.signed(earned)}, and you finished on {score}."
 }
 
 fn name_winners(winners: Winners) -> Text {
   Winners { points, names } = winners
   if names.is_empty() { return "Nobody won it." }
-  who = if names.size <= 3 { names.join(" and ") } else { "{names.size} observers" }
+  who = if names.size <= 3 { names.join(" and ") } else { names.size.with_noun("observer") }
   "It was won by {who}, with {points.with_noun("point", "points")}."
 }

@@ -81,9 +81,8 @@ pub fn list_scores(profiles: [Profile], viewer: Name?) -> Text {
   for position, profile in ranked {
     if position >= leaders_shown and viewer != profile.name { continue }
     place = 1 + ranked.count(other => other.season_points > profile.season_points)
-    lines.push(
-      score_line("{place}", profile.name, "{profile.season_points}", "{profile.total_points}")
-    )
+    (season, total) = (profile.season_points.with_commas(), profile.total_points.with_commas())
+    lines.push(score_line("{place}", profile.name, season, total))
   }
 
   lines.join("\n")
