@@ -65,6 +65,11 @@ quarry in it, and lists it without drawing it. It never takes a second part for 
 Readings are scored when their tremor closes, four tremors later. Predictions are scored when the
 season of 20 tremors ends, and then the faults move. NOTES.md has the finer rules.
 
+The judgments of readings are public, and they can give a closed tremor's square away. With enough
+names publishing at random, someone can find the faults without reading a trace. The server can't
+tell one person's names from several people's, in `agreed` or anywhere else, so a second name can
+outvote an honest player too.
+
 For a client of your own: each reply ends with an empty line, a refusal begins with `! `, and news
 comes between replies, in lines that begin with `* ` and an empty line after them.
 
@@ -140,7 +145,8 @@ store on every change, and isn't proved.
   that `trace` and `pick` may depend on the tremor that I name, if I recorded it. Picking or
   predicting changes nothing that anyone else is told, until the prediction is scored.
 - The proofs treat a closed tremor's sources as public, though its quakes lie on the faults. That
-  nothing of them is shown but the readings' judgments is only tested.
+  nothing of them is shown but the readings' judgments is only tested, and those judgments can give
+  the exact square away.
 - Also only tested: that `trace` and `pick` show nothing of the sources but my own stations' traces,
   that a new tremor brings no secret into view, and that a connection is answered as the observer
   who signed in.
