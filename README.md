@@ -102,8 +102,17 @@ They cover only commands that run to their end, and take the store's word for wh
   in `Pinned`. That's a guess at the cause: a quake can be set aside, and a misread blast drawn.
 - A square's digit counts just the tremors in `Pinned` whose areas have that square, with `+` for
   ten or more. Every other square shows its ground, so only a second part can hide a `Q`.
+- If `agreed` leaves a reading out of any tremor that the survey counts, `survey agreed` ends with a
+  `Readings were left out of:` list that's made from just those, and suggests the first.
 - Only tested: which tremors are counted, that each list is printed whole, in order and under its
-  own label, when a survey is refused, and that the survey uses the choice that I typed.
+  own label, that no other survey has that last line, when a survey is refused, and that the survey
+  uses the choice that I typed.
+
+**Time**
+- Saving a wait brings no tremor while its count is under two thirds of the pace, and exactly one
+  once it has reached four thirds, however overdue it is. A save that brings none keeps the count.
+- Only tested: that the count is the time that the server has run, that it's saved often enough and
+  taken up after a restart, and that it starts from nothing after each tremor.
 
 **Picks**
 - The true gap is twice the distance, to the nearest second. A reading fits a square exactly when

@@ -175,8 +175,15 @@ fn place_all(board: Board, surveyed: [Part], choice: Choice) -> List<Placed> {
   surveyed.map(part => place(board, part, choice))
 }
 
+// This is when the part's `agreed` map ends with `Left out:`.
+spec fn leaves_a_reading_out(published: [Reading]) -> Bool {
+  Choice.agreed.apply(published) is some(used)
+    and not published.filter(reading => not used.has(reading)).is_empty()
+}
+
 fn place(board: Board, part: Part, choice: Choice) -> Placed {
   claim result.part == part
+  claim result.is_disputed == (choice is :agreed and leaves_a_reading_out(board.readings_of(part)))
   claim every square: Square { result.area.count_of(square) <= 1 }
   claim every square: Square {
     result.area.has(square)
@@ -223,6 +230,7 @@ fn sort_out(surveyed: [Placed]) -> Survey {
     == surveyed.filter(it => is_pinned_down(it) and is_a_main_part_on_a_quarry(it))
   claim result.vague == surveyed.filter(it => it.area.size > 12)
   claim result.conflicting == surveyed.filter(it => it.area.is_empty())
+  claim result.disputed == surveyed.filter(it => it.is_disputed)
 
   // Only a second part can hide a quarry's Q, and no second part is lost as a blast.
   claim every it in result.pinned, square in it.area {
@@ -289,6 +297,11 @@ fn draw_digits(pinned: [Placed]) -> Text {
 }
 
 fn survey_caption(survey: Survey, choice: Choice) -> Text {
+  claim if survey.disputed.first() is some(first) {
+    listed = list_parts(survey.disputed)
+    result.ends_with("\nReadings were left out of: {listed}. See: map {first.part} agreed")
+  }
+
   Survey { pinned, blasts, vague, conflicting, disputed } = survey
   var lines: List<Text> = [
     "A digit counts the pinned tremors that fit there.",
