@@ -109,8 +109,9 @@ They cover only commands that run to their end, and take the store's word for wh
   uses the choice that I typed.
 
 **Time**
-- Saving a wait brings no tremor while its count is under two thirds of the pace, and exactly one
-  once it has reached four thirds, however overdue it is. A save that brings none keeps the count.
+- Saving the current wait brings no tremor while its count is under two thirds of the pace, and
+  exactly one once it has reached four thirds, however overdue it is. A save that brings none keeps
+  the count.
 - Only tested: that the count is the time that the server has run, that it's saved often enough and
   taken up after a restart, and that it starts from nothing after each tremor.
 
