@@ -250,6 +250,16 @@ test "readings are published whole, though the connection drops during a slow sa
   })
 }
 
+// Call this just after a restless server's tremor. The wait is saved some 20 times before the next,
+// and faults in all of those would crowd out the ones in the tremor's own save.
+fn try_faults_at_the_next_tremor() {
+  (stretch, elapsed) = saved_wait()
+  latest = scenarios.stored_rows("tremors").size
+  wait(6s * stretch / 300 - elapsed - 400ms)
+  expect scenarios.stored_rows("tremors").size == latest
+  simulate(() => wait(500ms))
+}
+
 test "whatever fails as a tremor closes, its readings are paid once" {
   with_restless_server(() => {
     _ = ann_picks()
@@ -262,7 +272,7 @@ test "whatever fails as a tremor closes, its readings are paid once" {
     for _ in 2..=4 { _ = next_news("ann") }
     expect send("ann", "scores").ends_with(" 0")
 
-    simulate(() => wait(9s))
+    try_faults_at_the_next_tremor()
     wait(20s)
     expect send("visitor", "scores").ends_with("ann                   -6        -6")
   })
@@ -275,7 +285,7 @@ test "whatever fails as a season ends, a predicted square is paid once" {
     _ = send("ann", "predict k8")
     while not next_news("ann").contains("the season's last") {}
 
-    simulate(() => wait(9s))
+    try_faults_at_the_next_tremor()
     wait(20s)
     faults = send("visitor", "faults")
     points = points_for_k8(faults.lines())
@@ -527,7 +537,7 @@ test "time that runs while the disk is full still counts" {
   })
 }
 
-// The first wait's stretch and its elapsed time, as a start would find them on the disk.
+// The wait's stretch and its elapsed time, as a start would find them on the disk.
 fn saved_wait() -> (Int, Duration) {
   [row] = scenarios.stored_rows("waits") else panic("there's one wait at a time")
   [stretch, ms] = row.value.split_in(ascii_set(":,}")).filter_map(word => word.to_int())
