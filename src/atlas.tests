@@ -1,13 +1,12 @@
 import random { Rng }
-import ./games { ask, new_game, play, publish_gap, shake }
+import ./games { ask, new_game, play, publish_gap, publish_gaps, settle, shake }
 import ./state { State }
 
 // Ann's three readings of tremor 1 meet at K8.
 fn located_game(seed: u64 = 1) -> State {
   var state = new_game()
   shake(edit state, seed: seed)
-  for pick in ["I5 0 7", "N11 0 8", "F16 0 18"] { _ = play(edit state, "ann", "pick 1 {pick} 1") }
-  _ = play(edit state, "ann", "publish 1")
+  publish_gaps(edit state, "ann", "1", [7, 8, 18])
   state
 }
 
@@ -26,8 +25,7 @@ test "each reading narrows the map" {
 
 test "contradictory readings are reported, and can be left out" {
   var state = located_game()
-  _ = play(edit state, "bob", "pick 1 N11 0 30")
-  _ = play(edit state, "bob", "publish 1")
+  publish_gap(edit state, "bob", "1", "N11", 30, tolerance: 2)
   expect ask(state, none, "map 1").lines()[..4] == [
     "Tremor 1, from 4 of 4 readings",
     "CONFLICT: no square fits all of these readings.",
@@ -68,15 +66,13 @@ test "a second part has a map and a list of its own, whether or not a second qua
 test "the survey draws pinned tremors, and reports the others" {
   var state = located_game()
   shake(edit state, 2)
-  for pick in ["I5 0 7", "N11 0 8"] { _ = play(edit state, "ann", "pick 2 {pick} 1") }
-  _ = play(edit state, "ann", "publish 2")
+  publish_gaps(edit state, "ann", "2", [7, 8])
   survey = ask(state, none, "survey")
   expect survey.contains("\n 7      , . . . . . . . . 1 . ")
   expect survey.contains("\n 8    , . . . . . . . . 2 1 . ")
   expect survey.ends_with("fewer: 1 2\nToo vague to draw: 3")
 
-  _ = play(edit state, "bob", "pick 2 N11 0 30")
-  _ = play(edit state, "bob", "publish 2")
+  publish_gap(edit state, "bob", "2", "N11", 30, tolerance: 2)
   expect verdict(state, "survey") == "CONFLICT, so not drawn: 2. Try: survey agreed"
   expect ask(state, none, "survey without bob") == survey
   expect ask(state, none, "survey agreed")
@@ -97,8 +93,7 @@ test "the survey marks a square that ten or more tremors fit with a plus" {
   for tremor in 1..=10 {
     if tremor == 10 { expect symbol_at(ask(state, none, "survey"), "K8") == '9' }
     shake(edit state)
-    for pick in ["I5 0 7", "N11 0 8"] { _ = play(edit state, "ann", "pick {tremor} {pick} 1") }
-    _ = play(edit state, "ann", "publish {tremor}")
+    publish_gaps(edit state, "ann", "{tremor}", [7, 8])
   }
 
   expect symbol_at(ask(state, none, "survey"), "K8") == '+'
@@ -107,14 +102,10 @@ test "the survey marks a square that ten or more tremors fit with a plus" {
 // Tremor 1 has a reading for each station, gap and tolerance, each by an observer of its own.
 fn game_with(readings: [(Text, Int, Int)]) -> State {
   var state = State.new()
-  for at, (station, _, _) in readings {
-    state.join("player{at}", "a key", origin: 1)
-    _ = play(edit state, "player{at}", "plant {station}")
-  }
-
+  for at, (station, _, _) in readings { settle(edit state, "player{at}", station) }
   shake(edit state)
   for at, (station, gap, tolerance) in readings {
-    publish_gap(edit state, "player{at}", station, gap, tolerance)
+    publish_gap(edit state, "player{at}", "1", station, gap, tolerance)
   }
 
   state
@@ -213,8 +204,8 @@ test "the survey lists each tied tremor, and points to the first" {
   var state = new_game()
   for tremor in 1..=4 {
     shake(edit state)
-    publish_gap(edit state, "ann", "I5", 0, tolerance: 1)
-    if tremor is 2 | 4 { publish_gap(edit state, "bob", "S4", 0, tolerance: 1) }
+    publish_gap(edit state, "ann", "{tremor}", "I5", 0)
+    if tremor is 2 | 4 { publish_gap(edit state, "bob", "{tremor}", "S4", 0) }
   }
 
   expect verdict(state, "survey agreed") == "CONFLICT, so not drawn: 2 4. Try: map 2 agreed"
@@ -288,8 +279,7 @@ fn publish_some(edit state: State, edit rng: Rng, part: Str) -> List<Published> 
     true_gap = (2.0 * distance(source, station)).round().to_int_clamped(0, 75)
     gap = if rng.chance(0.2) { rng.between(0, 75) } else { max(true_gap + rng.between(-1, 1), 0) }
     tolerance = rng.between(1, 5)
-    _ = play(edit state, by, "pick {part} {station} 0 {gap} {tolerance}")
-    _ = play(edit state, by, "publish {part}")
+    publish_gap(edit state, by, part, station, gap, tolerance)
     readings.push(Published { number: readings.size + 1, by, station, gap, tolerance })
   }
 

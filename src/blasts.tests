@@ -1,77 +1,40 @@
 // One game with two blasts, in stages that follow each other. These are the cases of the ticket on
 // blasts, with every square one column east, where the island's quarries are.
-import ./games { ask, digits_on, play, shake, square_named }
-import ./geology { Cause, Source, Tremor }
-import ./observers { Name }
+import ./games { ask, blast, digits_on, island_of, publish_gaps, quake, shake, shake_with }
 import ./state { State }
 
-const anns_stations: [Str; 3] = ["J5", "V9", "H17"]
-
-fn island_with(stations: [Str]) -> State {
-  var state = State.new()
-  state.join("ann", "ann's key", origin: 1)
-  state.join("bob", "bob's key", origin: 2)
-  for station in stations { _ = play(edit state, "ann", "plant {station}") }
-  _ = play(edit state, "bob", "plant O11")
-  state
-}
-
-// Makes the next tremor from these sources, the main one first.
-fn shake_with(edit state: State, places: [(Cause, Str)]) {
-  shake(edit state)
-  sources = List.filled_by(places.size, i => {
-    Source {
-      cause: places[i].0,
-      square: square_named(places[i].1),
-      start: 4 + 6 * i,
-      strength: 1.0,
-    }
-  })
-
-  state.tremors.put(state.latest, Tremor { ..state.tremor(state.latest), sources })
-}
-
-fn publish(edit state: State, name: Name, part: Str, station: Str, gap: Int, tolerance: Int = 1) {
-  _ = play(edit state, name, "pick {part} {station} 0 {gap} {tolerance}")
-  _ = play(edit state, name, "publish {part}")
-}
-
-fn ann_publishes(edit state: State, part: Str, gaps: [Int], tolerance: Int = 1) {
-  for at, gap in gaps {
-    publish(edit state, "ann", part, anns_stations[at], gap, tolerance)
-  }
-}
+fn new_island() -> State { island_of([("ann", "J5 V9 H17"), ("bob", "O11")]) }
 
 fn after_a_quake() -> State {
-  var state = island_with(anns_stations)
-  shake_with(edit state, [(:quake, "L8")])
-  ann_publishes(edit state, "1", [7, 20, 20])
+  var state = new_island()
+  shake_with(edit state, [quake("L8")])
+  publish_gaps(edit state, "ann", "1", [7, 20, 20])
   state
 }
 
 fn after_a_blast(gaps: [Int]) -> State {
   var state = after_a_quake()
-  shake_with(edit state, [(:blast, "P7"), (:quake, "Q13")])
-  ann_publishes(edit state, "2", gaps)
+  shake_with(edit state, [blast("P7"), quake("Q13", start: 10)])
+  publish_gaps(edit state, "ann", "2", gaps)
   state
 }
 
 fn after_its_second_part() -> State {
   var state = after_a_blast([13, 13, 26])
-  ann_publishes(edit state, "2b", [21, 13, 20])
+  publish_gaps(edit state, "ann", "2b", [21, 13, 20])
   state
 }
 
 fn after_another_blast() -> State {
   var state = after_its_second_part()
-  shake_with(edit state, [(:blast, "S15")])
-  ann_publishes(edit state, "3", [27, 13, 22], tolerance: 2)
+  shake_with(edit state, [blast("S15")])
+  publish_gaps(edit state, "ann", "3", [27, 13, 22], tolerance: 2)
   state
 }
 
 fn after_bobs_miss() -> State {
   var state = after_another_blast()
-  publish(edit state, "bob", "3", "O11", 20)
+  publish_gaps(edit state, "bob", "3", [20])
   state
 }
 
@@ -157,12 +120,12 @@ test "a closed blast is still set aside, and its readings earn their points" {
 }
 
 test "what really shook has no say, whether the tremor is open or closed" {
-  var state = island_with(anns_stations)
-  source: (Cause, Str) = each((Cause.blast, "P7"), (Cause.quake, "P7"), (Cause.quake, "L8"))
+  var state = new_island()
+  source = each(blast("P7"), quake("P7"), quake("L8"))
   shake_with(edit state, [source])
-  ann_publishes(edit state, "1", [13, 13, 26])
+  publish_gaps(edit state, "ann", "1", [13, 13, 26])
   shake_with(edit state, [source])
-  ann_publishes(edit state, "2", [7, 20, 20])
+  publish_gaps(edit state, "ann", "2", [7, 20, 20])
   shake(edit state, each(0, 4))
   survey = ask(state, none, "survey")
   expect digits_on(survey) == ["L8:1"]
@@ -170,9 +133,9 @@ test "what really shook has no say, whether the tremor is open or closed" {
 }
 
 test "a second part is drawn even on a quarry" {
-  var state = island_with(anns_stations)
-  shake_with(edit state, [(:blast, "P7"), (:quake, "P7")])
-  for part in ["1", "1b"] { ann_publishes(edit state, part, [13, 13, 26]) }
+  var state = new_island()
+  shake_with(edit state, [blast("P7"), quake("P7", start: 10)])
+  for part in ["1", "1b"] { publish_gaps(edit state, "ann", part, [13, 13, 26]) }
   survey = ask(state, none, "survey")
   expect digits_on(survey) == ["P6:1", "P7:1"]
   expect lists_of(survey)[..2] == ["Pinned to 12 squares or fewer: 1b", "Blasts, so not drawn: 1"]
@@ -180,12 +143,9 @@ test "a second part is drawn even on a quarry" {
 
 // These are the stations and gaps of the ticket's tremor 2, just as it gives them.
 test "a tremor that's only beside a quarry is drawn" {
-  var state = island_with(["I5", "U9", "G17"])
-  shake_with(edit state, [(:quake, "O7")])
-  for (station, gap) in [("I5", 13), ("U9", 13), ("G17", 26)] {
-    publish(edit state, "ann", "1", station, gap)
-  }
-
+  var state = island_of([("ann", "I5 U9 G17")])
+  shake_with(edit state, [quake("O7")])
+  publish_gaps(edit state, "ann", "1", [13, 13, 26])
   survey = ask(state, none, "survey")
   expect digits_on(survey) == ["O6:1", "O7:1"]
   expect lists_of(survey) == ["Pinned to 12 squares or fewer: 1", "Too vague to draw: none"]

@@ -1,32 +1,18 @@
 // Counts have a comma between their thousands. Numbers that a player types back never do.
-import ./games { ask, new_game, play, shake }
+import ./games { ask, island_of, new_game, publish_gaps, shake }
 import ./news
 import ./observers { Name }
 import ./state { State }
 
-fn island_of(observers: Int) -> State {
-  var state = State.new()
-  for at in 0..observers { state.join(Name("cy{at}"), "a key", origin: u64(at)) }
-  state
+fn crowd_of(size: Int, stations: Str = "") -> State {
+  island_of(List.filled_by(size, at => (Name("cy{at}"), Text(stations))))
 }
 
 // Each observer publishes their own three gaps of tremor 1, from the same three squares.
 fn crowd_with(gaps: [[Int; 3]]) -> State {
-  stations = ["I5", "U9", "G17"]
-  var state = island_of(gaps.size)
-  for at in 0..gaps.size {
-    for station in stations { _ = play(edit state, Name("cy{at}"), "plant {station}") }
-  }
-
+  var state = crowd_of(gaps.size, "I5 U9 G17")
   shake(edit state)
-  for at, own in gaps {
-    for i, station in stations {
-      _ = play(edit state, Name("cy{at}"), "pick 1 {station} 0 {own[i]} 1")
-    }
-
-    _ = play(edit state, Name("cy{at}"), "publish 1")
-  }
-
+  for at, own in gaps { publish_gaps(edit state, Name("cy{at}"), "1", own) }
   state
 }
 
@@ -48,7 +34,7 @@ test "a count of unlisted readings has a comma" {
 }
 
 test "counts of winners and of points have commas" {
-  var state = island_of(1_001)
+  var state = crowd_of(1_001)
   shake(edit state, 20)
   for at in 0..1_001 {
     state.edit_observer(Name("cy{at}"), observer => observer.award(1_200))

@@ -1,5 +1,5 @@
-import ./games { ask, new_game, play, shake, square_named }
-import ./geology { Source, Tremor }
+import ./games { ask, new_game, play, quake, settle, shake, shake_with, square_named }
+import ./geology { Tremor }
 import ./needles
 
 test "a tremor is recorded by the stations that stood at the time" {
@@ -19,8 +19,7 @@ test "a tremor is recorded by the stations that stood at the time" {
 test "a newcomer has no trace of an earlier tremor" {
   var state = new_game()
   shake(edit state)
-  state.join("cy", "key", origin: 3)
-  _ = play(edit state, "cy", "plant J7")
+  settle(edit state, "cy", "J7")
   expect ask(state, "cy", "trace 1") fails :not_recorded(Part { tremor: 1, rank: 0 })
   expect ask(state, none, "trace 1") fails :not_signed_in
 }
@@ -132,10 +131,9 @@ test "marking the jumps in my traces keeps the source on the map, and earns full
 // From I5, P7 is 7.28 squares away and P8 is 7.62, so both make a gap of 15 on the paper.
 test "a gap that's off by just its tolerance keeps the source on the map, and is paid" {
   (place, gap) = each(("P7", 16), ("P8", 14))
-  source = Source { cause: :quake, square: square_named(place), start: 4, strength: 1.0 }
+  source = quake(place)
   var state = new_game()
-  shake(edit state)
-  state.tremors.put(1, Tremor { sources: [source], noise_seed: 1 })
+  shake_with(edit state, [source])
   expect jumps_seen(state, 1, "I5") == [7, 22]
 
   _ = play(edit state, "ann", "pick 1 I5 7 {7 + gap} 1")

@@ -1,49 +1,32 @@
 // One game in which Bob and a second name of his outvote Ann, in stages that follow each other.
-import ./games { ask, digits_on, play, shake }
-import ./observers { Name }
+import ./games { ask, digits_on, island_of, publish_gaps, shake }
 import ./state { State }
 
-const stations: [Str; 3] = ["I5", "U9", "G17"]
-
-// The gaps are in the order of the stations.
-fn publish(edit state: State, name: Name, part: Str, gaps: [Int]) {
-  for at, gap in gaps {
-    _ = play(edit state, name, "pick {part} {stations[at]} 0 {gap} 1")
-  }
-
-  _ = play(edit state, name, "publish {part}")
-}
-
 fn after_ann() -> State {
-  var state = State.new()
-  for name in ["ann", "bob", "bob2"] {
-    state.join(Name(name), "a key", origin: 1)
-    for station in stations { _ = play(edit state, Name(name), "plant {station}") }
-  }
-
+  var state = island_of([("ann", "I5 U9 G17"), ("bob", "I5 U9 G17"), ("bob2", "I5 U9 G17")])
   shake(edit state)
-  publish(edit state, "ann", "1", [7, 20, 20])
+  publish_gaps(edit state, "ann", "1", [7, 20, 20])
   state
 }
 
 fn after_a_tie() -> State {
   var state = after_ann()
-  publish(edit state, "bob", "1", [23, 8, 24])
+  publish_gaps(edit state, "bob", "1", [23, 8, 24])
   state
 }
 
 fn after_ann_is_outvoted() -> State {
   var state = after_a_tie()
-  publish(edit state, "bob2", "1", [23])
+  publish_gaps(edit state, "bob2", "1", [23])
   state
 }
 
 fn after_tremor_2() -> State {
   var state = after_ann_is_outvoted()
   shake(edit state)
-  publish(edit state, "ann", "2", [15, 11, 27])
-  publish(edit state, "ann", "2b", [21, 13, 20])
-  for part in ["2", "2b"] { publish(edit state, "bob", part, [40]) }
+  publish_gaps(edit state, "ann", "2", [15, 11, 27])
+  publish_gaps(edit state, "ann", "2b", [21, 13, 20])
+  for part in ["2", "2b"] { publish_gaps(edit state, "bob", part, [40]) }
   state
 }
 
@@ -83,7 +66,7 @@ test "blasts and second parts are named too, but only for agreed" {
 test "a vague part is named too, after any conflict" {
   var state = after_a_tie()
   shake(edit state)
-  publish(edit state, "bob", "2b", [75])  // No square is this far away.
+  publish_gaps(edit state, "bob", "2b", [75])  // No square is this far away.
   expect lists_of(ask(state, none, "survey agreed"))[1..] == [
     "Too vague to draw: 2 2b",
     "CONFLICT, so not drawn: 1. Try: map 1 agreed",

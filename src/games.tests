@@ -1,6 +1,7 @@
 // Helpers that play on a plain State, with no server.
 import random
 import ./commands
+import ./geology { Source, Tremor }
 import ./island { Square }
 import ./observers { Name }
 import ./protocol
@@ -8,14 +9,20 @@ import ./seasons
 import ./state { State }
 import ./waves
 
-// Ann and Bob have each planted three stations, and nothing has shaken yet.
-pub fn new_game() -> State {
+// Each observer has planted these stations, as in ("ann", "I5 U9"), and nothing has shaken yet.
+pub fn island_of(observers: [(Name, Text)]) -> State {
   var state = State.new()
-  state.join("ann", "ann's key", origin: 1)
-  state.join("bob", "bob's key", origin: 2)
-  for square in ["I5", "N11", "F16"] { _ = play(edit state, "ann", "plant {square}") }
-  for square in ["S4", "T17", "N11"] { _ = play(edit state, "bob", "plant {square}") }
+  for (name, stations) in observers { settle(edit state, name, stations) }
   state
+}
+
+// The island that most tests play on. Ann and Bob share one square.
+pub fn new_game() -> State { island_of([("ann", "I5 N11 F16"), ("bob", "S4 T17 N11")]) }
+
+// Joins from an address of their own, and plants these stations.
+pub fn settle(edit state: State, name: Name, stations: Str = "") {
+  state.join(name, "a key", origin: u64(state.observers.size()))
+  for station in stations.words() { _ = play(edit state, name, "plant {station}") }
 }
 
 pub fn shake(edit state: State, times: Int = 1, seed: u64 = 1) {
@@ -25,6 +32,18 @@ pub fn shake(edit state: State, times: Int = 1, seed: u64 = 1) {
   }
 }
 
+// Makes the next tremor from these sources, the main one first.
+pub fn shake_with(edit state: State, sources: [Source]) {
+  shake(edit state)
+  state.tremors.put(state.latest, Tremor { ..state.tremor(state.latest), sources })
+}
+
+pub fn quake(at: Str, start: Int = 4) -> Source {
+  Source { cause: :quake, square: square_named(at), start, strength: 1.0 }
+}
+
+pub fn blast(at: Str) -> Source { Source { ..quake(at), cause: :blast } }
+
 // As in the store, a refused action changes nothing.
 pub fn play(edit state: State, name: Name, line: Str) -> Text {
   :action(action) = protocol.parse(line) else panic("that isn't an action")
@@ -32,6 +51,10 @@ pub fn play(edit state: State, name: Name, line: Str) -> Text {
   reply = commands.perform(edit draft, name, action)
   state = draft
   reply
+}
+
+pub fn play_all(edit state: State, name: Name, lines: [Str]) {
+  for line in lines { _ = play(edit state, name, line) }
 }
 
 pub fn ask(state: State, viewer: Name?, line: Str) -> Text {
@@ -46,10 +69,23 @@ pub fn true_gap(state: State, station: Str) -> Int {
   waves.gap_between_waves(state.tremor(state.latest).sources[0].square, square_named(station))
 }
 
-pub fn publish_gap(edit state: State, name: Name, station: Str, gap: Int, tolerance: Int) {
-  latest = state.latest
-  _ = play(edit state, name, "pick {latest} {station} 0 {gap} {tolerance}")
-  _ = play(edit state, name, "publish {latest}")
+pub fn publish_gap(
+  edit state: State,
+  name: Name,
+  part: Str,
+  station: Str,
+  gap: Int,
+  tolerance: Int = 1,
+) {
+  play_all(edit state, name, ["pick {part} {station} 0 {gap} {tolerance}", "publish {part}"])
+}
+
+// The gaps are in the order that the observer planted their stations.
+pub fn publish_gaps(edit state: State, name: Name, part: Str, gaps: [Int], tolerance: Int = 1) {
+  stations = state.observer(name).stations
+  for at, gap in gaps {
+    publish_gap(edit state, name, part, "{stations[at]}", gap, tolerance)
+  }
 }
 
 // Each square of a survey that has a digit, with that digit.

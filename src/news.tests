@@ -1,4 +1,4 @@
-import ./games { ask, new_game, play, shake }
+import ./games { ask, new_game, play, settle, shake }
 
 type Step = plant | lift | tremor
 
@@ -10,7 +10,7 @@ fn has_a_trace(state: State) -> Bool {
 // A connection that isn't signed in may be anyone's, so nothing can be said of its stations.
 test "the news says of my stations just what I find when I look" (steps: [Step; 12], past: u8) {
   var state = new_game()
-  state.join("cy", "cy's key", origin: 3)
+  settle(edit state, "cy")
   shake(edit state, Int(past % 20))
   for step in steps {
     if step is not :tremor {

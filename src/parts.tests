@@ -1,25 +1,11 @@
 // One game with a second quake, in stages that follow each other.
 import random
-import ./games { ask, digits_on, play, shake, square_named }
-import ./geology { Source, Tremor }
+import ./games { ask, digits_on, island_of, play, play_all, quake, settle, shake, shake_with }
+import ./geology { Tremor }
 import ./observers { Name }
 import ./state { State }
 import ./protocol
 import ./news
-
-// Makes the next tremor from quakes at these squares, which begin in these seconds.
-fn shake_with(edit state: State, quakes: [(Str, Int)]) {
-  shake(edit state)
-  sources = quakes.map(((square, start)) => {
-    Source { cause: :quake, square: square_named(square), start, strength: 1.0 }
-  })
-
-  state.tremors.put(state.latest, Tremor { ..state.tremor(state.latest), sources })
-}
-
-fn play_all(edit state: State, name: Name, lines: [Str]) {
-  for line in lines { _ = play(edit state, name, line) }
-}
 
 fn refusal_of(state: State, name: Name, line: Str) -> Text {
   var draft = copy state
@@ -34,12 +20,8 @@ fn refusal_of(state: State, name: Name, line: Str) -> Text {
 }
 
 fn after_tremor_1() -> State {
-  var state = State.new()
-  state.join("ann", "ann's key", origin: 1)
-  state.join("bob", "bob's key", origin: 2)
-  play_all(edit state, "ann", ["plant I5", "plant U9", "plant G17"])
-  play_all(edit state, "bob", ["plant N11"])
-  shake_with(edit state, [("K8", 6), ("P13", 15)])
+  var state = island_of([("ann", "I5 U9 G17"), ("bob", "N11")])
+  shake_with(edit state, [quake("K8", start: 6), quake("P13", start: 15)])
   state
 }
 
@@ -68,7 +50,7 @@ fn after_bobs_mix_up() -> State {
 fn after_tremor_2() -> State {
   var state = after_bobs_mix_up()
   play_all(edit state, "bob", ["pick 1 N11 16 22 1", "publish 1"])
-  shake_with(edit state, [("M6", 9)])
+  shake_with(edit state, [quake("M6", start: 9)])
   play_all(edit state, "ann", [
     "pick 2 I5 11 19 1", "publish 2", "pick 2b I5 30 38 2", "publish 2b",
   ])
@@ -256,7 +238,7 @@ test "a tremor from before there were parts keeps the old rule, for its main rea
 
 test "a refusal names the part, unless it's of a trace" {
   var state = after_tremor_2()
-  state.join("cy", "cy's key", origin: 3)
+  settle(edit state, "cy")
   expect refusal_of(state, "cy", "publish 1b") == "You had no station up during tremor 1b."
   line = each("map 9b", "readings 9b", "pick 9b I5 3 9", "publish 9b")
   expect refusal_of(state, "ann", line) == "There's no tremor 9b on record."

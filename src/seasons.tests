@@ -1,5 +1,5 @@
 import random
-import ./games { ask, new_game, play, publish_gap, shake, square_named, true_gap }
+import ./games { ask, new_game, play, publish_gap, settle, shake, square_named, true_gap }
 import ./island { Square }
 import ./news
 
@@ -7,9 +7,9 @@ import ./news
 fn game_with_readings() -> State {
   var state = new_game()
   shake(edit state)
-  publish_gap(edit state, "ann", "I5", true_gap(state, "I5"), tolerance: 1)
-  publish_gap(edit state, "ann", "N11", true_gap(state, "N11") + 3, tolerance: 4)
-  publish_gap(edit state, "bob", "N11", 70, tolerance: 5)
+  publish_gap(edit state, "ann", "1", "I5", true_gap(state, "I5"), tolerance: 1)
+  publish_gap(edit state, "ann", "1", "N11", true_gap(state, "N11") + 3, tolerance: 4)
+  publish_gap(edit state, "bob", "1", "N11", 70, tolerance: 5)
   state
 }
 
@@ -32,7 +32,7 @@ test "a reading is paid once, and a new season starts from nothing" {
   var state = game_with_readings()
   shake(edit state, 19)
   expect state.observer("ann").season_points == 7
-  publish_gap(edit state, "ann", "I5", true_gap(state, "I5"), tolerance: 2)
+  publish_gap(edit state, "ann", "20", "I5", true_gap(state, "I5"), tolerance: 2)
 
   shake(edit state, 25)
   expect state.observer("ann").season_points == 0
@@ -43,13 +43,9 @@ test "a reading is paid once, and a new season starts from nothing" {
 test "long listings are cut short" {
   var state = new_game()
   names = List.filled_by(60, i => "cy{i}")
-  for name in names {
-    state.join(name, "key", origin: 3)
-    _ = play(edit state, name, "plant I5")
-  }
-
+  for name in names { settle(edit state, name, "I5") }
   shake(edit state)
-  for name in names { publish_gap(edit state, name, "I5", 9, tolerance: 2) }
+  for name in names { publish_gap(edit state, name, "1", "I5", 9, tolerance: 2) }
   expect ask(state, none, "readings").ends_with("\nMore: readings 1 51")
   expect ask(state, none, "readings 1 51").lines().size == 11
   expect ask(state, none, "scores").lines().size == 21
@@ -168,7 +164,7 @@ test "equal scores share the season" {
   var state = new_game()
   shake(edit state, 20)
   for name in ["ann", "bob"] {
-    publish_gap(edit state, name, "N11", true_gap(state, "N11"), 1)
+    publish_gap(edit state, name, "20", "N11", true_gap(state, "N11"))
   }
 
   shake(edit state)
