@@ -1,5 +1,7 @@
 import random { Rng }
-import ./games { ask, new_game, play, publish_gap, publish_gaps, settle, shake }
+import ./games {
+  ask, findings_of, last_line, new_game, play, publish_gap, publish_gaps, settle, shake,
+}
 import ./state { State }
 
 // Ann's three readings of tremor 1 meet at K8.
@@ -10,16 +12,12 @@ fn located_game(seed: u64 = 1) -> State {
   state
 }
 
-fn verdict(state: State, line: Str) -> Text {
-  ask(state, none, line).lines().last() else panic("no reply")
-}
-
 test "each reading narrows the map" {
   state = located_game()
-  expect verdict(state, "map 1 without ann") == "520 squares fit."
-  expect verdict(state, "map 1 only 1") == "40 squares fit."
-  expect verdict(state, "map 1 only 1 2") == "4 squares fit: L7 K8 L8 J9"
-  expect verdict(state, "map") == "1 square fits: K8"
+  expect last_line(ask(state, none, "map 1 without ann")) == "520 squares fit."
+  expect last_line(ask(state, none, "map 1 only 1")) == "40 squares fit."
+  expect last_line(ask(state, none, "map 1 only 1 2")) == "4 squares fit: L7 K8 L8 J9"
+  expect last_line(ask(state, none, "map")) == "1 square fits: K8"
   expect ask(state, none, "map").contains("\n 8    , . . . . . . . . # . ")
 }
 
@@ -34,7 +32,7 @@ test "contradictory readings are reported, and can be left out" {
   ]
 
   choice = each("without 4", "without bob", "only ann", "only 1 ann 1")
-  expect verdict(state, "map 1 {choice}") == "1 square fits: K8"
+  expect last_line(ask(state, none, "map 1 {choice}")) == "1 square fits: K8"
   expect ask(state, none, "map 1 agreed").ends_with("\n1 square fits: K8\nLeft out: 4")
 }
 
@@ -57,7 +55,7 @@ test "a second part has a map and a list of its own, whether or not a second qua
 ) {
   state = located_game(seed)
   expect ask(state, none, "map 1b").starts_with("Tremor 1b, from 0 of 0 readings\n")
-  expect verdict(state, "map 1b") == "520 squares fit."
+  expect last_line(ask(state, none, "map 1b")) == "520 squares fit."
   expect ask(state, none, "map 1b without ann") fails :no_readings_by("ann")
   expect ask(state, none, "readings 1b") == "Tremor 1b is open, with 0 readings."
   expect ask(state, none, "readings") == ask(state, none, "readings 1")
@@ -73,19 +71,19 @@ test "the survey draws pinned tremors, and reports the others" {
   expect survey.ends_with("fewer: 1 2\nToo vague to draw: 3")
 
   publish_gap(edit state, "bob", "2", "N11", 30, tolerance: 2)
-  expect verdict(state, "survey") == "CONFLICT, so not drawn: 2. Try: survey agreed"
+  expect last_line(ask(state, none, "survey")) == "CONFLICT, so not drawn: 2. Try: survey agreed"
   expect ask(state, none, "survey without bob") == survey
   expect ask(state, none, "survey agreed")
     == "{survey}\nReadings were left out of: 2. See: map 2 agreed"
 }
 
 test "a season's survey starts empty" {
-  expect verdict(new_game(), "survey") == "Too vague to draw: none"
+  expect last_line(ask(new_game(), none, "survey")) == "Too vague to draw: none"
 
   var state = located_game()
   shake(edit state, 20)
   expect ask(state, none, "survey").ends_with("fewer: none\nToo vague to draw: 21")
-  expect verdict(state, "map 1") == "1 square fits: K8"
+  expect last_line(ask(state, none, "map 1")) == "1 square fits: K8"
 }
 
 test "the survey marks a square that ten or more tremors fit with a plus" {
@@ -113,7 +111,8 @@ fn game_with(readings: [(Text, Int, Int)]) -> State {
 
 test "a reading that ties with another is a conflict, and doesn't enlarge the agreed map" {
   before = game_with([("F16", 2, 1)])
-  expect verdict(before, "map 1 agreed") == "8 squares fit: E15 F15 G15 E16 G16 E17 F17 G17"
+  expect last_line(ask(before, none, "map 1 agreed"))
+    == "8 squares fit: E15 F15 G15 E16 G16 E17 F17 G17"
 
   after = game_with([("F16", 2, 1), ("S4", 2, 3)])
   expect ask(after, none, "map 1").lines()[1].starts_with("CONFLICT")
@@ -136,7 +135,7 @@ test "groups that share a reading can tie" {
     See one with: map 1 only NUMBERS
     """
 
-  expect verdict(state, "map 1 only 2 3") == "6 squares fit: J11 J12 K13 L14 L15 M15"
+  expect last_line(ask(state, none, "map 1 only 2 3")) == "6 squares fit: J11 J12 K13 L14 L15 M15"
 }
 
 test "the survey doesn't draw a tied tremor" {
@@ -144,12 +143,12 @@ test "the survey doesn't draw a tied tremor" {
   survey = ask(state, none, "survey agreed")
   expect not grid.any(square => symbol_at(survey, square).is_digit())
   expect survey.ends_with("\nCONFLICT, so not drawn: 1. Try: map 1 agreed")
-  expect verdict(state, "survey") == "CONFLICT, so not drawn: 1. Try: survey agreed"
+  expect last_line(ask(state, none, "survey")) == "CONFLICT, so not drawn: 1. Try: survey agreed"
 }
 
 test "one group in two patches is no tie" {
   state = game_with([("I5", 14, 1), ("N11", 14, 1)])
-  expect verdict(state, "map 1 agreed") == "4 squares fit: P4 P5 G11 G12"
+  expect last_line(ask(state, none, "map 1 agreed")) == "4 squares fit: P4 P5 G11 G12"
 }
 
 test "a tie lists five groups at most" {
@@ -208,7 +207,8 @@ test "the survey lists each tied tremor, and points to the first" {
     if tremor is 2 | 4 { publish_gap(edit state, "bob", "{tremor}", "S4", 0) }
   }
 
-  expect verdict(state, "survey agreed") == "CONFLICT, so not drawn: 2 4. Try: map 2 agreed"
+  expect last_line(ask(state, none, "survey agreed"))
+    == "CONFLICT, so not drawn: 2 4. Try: map 2 agreed"
   expect ask(state, none, "map 4 agreed").ends_with("\nSee one with: map 4 only NUMBERS")
 }
 
@@ -321,10 +321,10 @@ test "a map agrees with a ruler, and a conflict blames readings that contradict"
       expect area_of(blamed).is_empty()
     } else {
       expect grid.filter(square => symbol_at(map, square) == '#') == area
-      caption = map.lines()[24]
-      expect caption.starts_with("{area.size} square")
-      expect caption.cut(':').1 == if area.size <= 12 { " {area.join(" ")}" } else { none }
-      expect map.lines()[25..].join("\n")
+      findings = findings_of(map)
+      expect findings[0].starts_with("{area.size} square")
+      expect findings[0].cut(':').1 == if area.size <= 12 { " {area.join(" ")}" } else { none }
+      expect findings[1..].join("\n")
         == if choice == "agreed" { left_out(chosen, readings) } else { "" }
     }
   }
@@ -371,7 +371,7 @@ test "as wild readings come in, agreed reports each tie, and its area never grow
     if chosen_by("agreed", readings) is some(chosen) {
       area = grid.filter(square => symbol_at(map, square) == '#')
       expect area == area_of(chosen)
-      expect map.lines()[25..].join("\n") == left_out(chosen, readings)
+      expect findings_of(map)[1..].join("\n") == left_out(chosen, readings)
       if area_before is some(squares) { expect area.all(square => squares.has(square)) }
       area_before = area
     } else {
@@ -433,7 +433,7 @@ test "a survey agrees with a ruler" (seed: u64) {
 }
 
 fn says_left_out(state: State, part: Str) -> Bool {
-  verdict(state, "map {part} agreed").starts_with("Left out:")
+  last_line(ask(state, none, "map {part} agreed")).starts_with("Left out:")
 }
 
 fn tremors_after(label: Str, survey: Str) -> List<Text> {

@@ -1,6 +1,8 @@
 // One game with two blasts, in stages that follow each other. These are the cases of the ticket on
 // blasts, with every square one column east, where the island's quarries are.
-import ./games { ask, blast, digits_on, island_of, publish_gaps, quake, shake, shake_with }
+import ./games {
+  ask, blast, caption_of, digits_on, findings_of, island_of, publish_gaps, quake, shake, shake_with,
+}
 import ./state { State }
 
 fn new_island() -> State { island_of([("ann", "J5 V9 H17"), ("bob", "O11")]) }
@@ -38,13 +40,10 @@ fn after_bobs_miss() -> State {
   state
 }
 
-// All that a survey says below its chart and its caption.
-fn lists_of(survey: Str) -> List<Text> { survey.lines()[24..].map(line => Text(line)) }
-
 test "a survey with no blasts has no line for them" {
   survey = ask(after_a_quake(), "ann", "survey")
   expect digits_on(survey) == ["L8:1"]
-  expect survey.lines()[23..] == [
+  expect caption_of(survey) == [
     "A digit counts the pinned tremors that fit there.",
     "Pinned to 12 squares or fewer: 1",
     "Too vague to draw: none",
@@ -54,7 +53,7 @@ test "a survey with no blasts has no line for them" {
 test "a blast that's too vague stays in that list" {
   state = after_a_blast([13])
   expect ask(state, "ann", "map 2").ends_with("\n50 squares fit.")
-  expect lists_of(ask(state, "ann", "survey"))
+  expect findings_of(ask(state, "ann", "survey"))
     == ["Pinned to 12 squares or fewer: 1", "Too vague to draw: 2"]
 }
 
@@ -64,7 +63,7 @@ test "a pinned blast is set aside, and its quarry shows" {
   survey = ask(state, "ann", "survey")
   expect digits_on(survey) == ["L8:1"]
   expect survey.contains("\n 7      , . . . . . . . . . . . . Q . ")
-  expect lists_of(survey)
+  expect findings_of(survey)
     == ["Pinned to 12 squares or fewer: 1", "Blasts, so not drawn: 2", "Too vague to draw: none"]
 
   narrowed = after_a_blast([13, 13, 26])
@@ -76,7 +75,8 @@ test "a pinned blast is set aside, and its quarry shows" {
 test "a blast's second part is drawn" {
   survey = ask(after_its_second_part(), "ann", "survey")
   expect digits_on(survey) == ["L8:1", "Q12:1", "Q13:1"]
-  expect lists_of(survey)[..2] == ["Pinned to 12 squares or fewer: 1 2b", "Blasts, so not drawn: 2"]
+  expect findings_of(survey)[..2]
+    == ["Pinned to 12 squares or fewer: 1 2b", "Blasts, so not drawn: 2"]
 }
 
 test "blasts are listed in rising order" {
@@ -84,12 +84,12 @@ test "blasts are listed in rising order" {
   expect ask(state, "ann", "map 3").ends_with("\n5 squares fit: S14 R15 S15 T15 S16")
   survey = ask(state, "ann", "survey")
   expect digits_on(survey) == ["L8:1", "Q12:1", "Q13:1"]
-  expect lists_of(survey)[1] == "Blasts, so not drawn: 2 3"
+  expect findings_of(survey)[1] == "Blasts, so not drawn: 2 3"
 }
 
 test "a blast in conflict stays in that list, and each choice is judged by its own readings" {
   state = after_bobs_miss()
-  expect lists_of(ask(state, "ann", "survey")) == [
+  expect findings_of(ask(state, "ann", "survey")) == [
     "Pinned to 12 squares or fewer: 1 2b",
     "Blasts, so not drawn: 2",
     "Too vague to draw: none",
@@ -102,7 +102,7 @@ test "a blast in conflict stays in that list, and each choice is judged by its o
 
   bobs = ask(state, "ann", "survey only bob")
   expect digits_on(bobs).is_empty()
-  expect lists_of(bobs) == ["Pinned to 12 squares or fewer: none", "Too vague to draw: 1 2 2b 3"]
+  expect findings_of(bobs) == ["Pinned to 12 squares or fewer: none", "Too vague to draw: 1 2 2b 3"]
 }
 
 test "a closed blast is still set aside, and its readings earn their points" {
@@ -110,7 +110,7 @@ test "a closed blast is still set aside, and its readings earn their points" {
   shake(edit state, 4)
   survey = ask(state, "ann", "survey agreed")
   expect digits_on(survey) == ["L8:1", "Q12:1", "Q13:1"]
-  expect lists_of(survey)[1..] == [
+  expect findings_of(survey)[1..] == [
     "Blasts, so not drawn: 2 3",
     "Too vague to draw: 4 5 6 7",
     "Readings were left out of: 3. See: map 3 agreed",
@@ -129,7 +129,7 @@ test "what really shook has no say, whether the tremor is open or closed" {
   shake(edit state, each(0, 4))
   survey = ask(state, none, "survey")
   expect digits_on(survey) == ["L8:1"]
-  expect lists_of(survey)[..2] == ["Pinned to 12 squares or fewer: 2", "Blasts, so not drawn: 1"]
+  expect findings_of(survey)[..2] == ["Pinned to 12 squares or fewer: 2", "Blasts, so not drawn: 1"]
 }
 
 test "a second part is drawn even on a quarry" {
@@ -138,7 +138,8 @@ test "a second part is drawn even on a quarry" {
   for part in ["1", "1b"] { publish_gaps(edit state, "ann", part, [13, 13, 26]) }
   survey = ask(state, none, "survey")
   expect digits_on(survey) == ["P6:1", "P7:1"]
-  expect lists_of(survey)[..2] == ["Pinned to 12 squares or fewer: 1b", "Blasts, so not drawn: 1"]
+  expect findings_of(survey)[..2]
+    == ["Pinned to 12 squares or fewer: 1b", "Blasts, so not drawn: 1"]
 }
 
 // These are the stations and gaps of the ticket's tremor 2, just as it gives them.
@@ -148,5 +149,5 @@ test "a tremor that's only beside a quarry is drawn" {
   publish_gaps(edit state, "ann", "1", [13, 13, 26])
   survey = ask(state, none, "survey")
   expect digits_on(survey) == ["O6:1", "O7:1"]
-  expect lists_of(survey) == ["Pinned to 12 squares or fewer: 1", "Too vague to draw: none"]
+  expect findings_of(survey) == ["Pinned to 12 squares or fewer: 1", "Too vague to draw: none"]
 }

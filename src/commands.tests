@@ -1,5 +1,5 @@
 import random
-import ./games { ask, new_game, play, shake }
+import ./games { ask, new_game, play, shake, told }
 import ./protocol { Verb }
 
 const words = [
@@ -18,17 +18,8 @@ test "any command is answered in plain lines, or refused" (seed: u64) {
   for verb in Verb.all {
     for count in 0..6 {
       line = "{verb.name} {rng.sample(words, count).join(" ")}"
-      reply = reply_to(edit state, line) catch refusal { refusal.message() }
-      expect is_well_formed(reply)
+      expect is_well_formed(told(edit state, "ann", line).trim_prefix("! "))
     }
-  }
-}
-
-fn reply_to(edit state: State, line: Str) -> Text {
-  match protocol.parse(line) {
-    :query(_) => ask(state, "ann", line)
-    :action(_) => play(edit state, "ann", line)
-    :join(_) | :login(_, _) | :quit => "This is up to the session."
   }
 }
 

@@ -1,4 +1,4 @@
-import ./games { ask, new_game, play, quake, settle, shake, shake_with, square_named }
+import ./games { ask, findings_of, new_game, play, quake, settle, shake, shake_with, square_named }
 import ./geology { Tremor }
 import ./needles
 
@@ -120,8 +120,7 @@ test "marking the jumps in my traces keeps the source on the map, and earns full
     }
 
     _ = play(edit state, "ann", "publish {tremor}")
-    caption = ask(state, none, "map {tremor}").lines()[24]
-    expect caption.words().has("{source.square}")
+    expect findings_of(ask(state, none, "map {tremor}"))[0].words().has("{source.square}")
   }
 
   shake(edit state, 4)

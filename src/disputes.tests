@@ -1,5 +1,5 @@
 // One game in which Bob and a second name of his outvote Ann, in stages that follow each other.
-import ./games { ask, digits_on, island_of, publish_gaps, shake }
+import ./games { ask, digits_on, findings_of, island_of, publish_gaps, shake }
 import ./state { State }
 
 fn after_ann() -> State {
@@ -30,9 +30,6 @@ fn after_tremor_2() -> State {
   state
 }
 
-// All that a survey says below its chart and its caption.
-fn lists_of(survey: Str) -> List<Text> { survey.lines()[24..].map(line => Text(line)) }
-
 test "neither agreement nor a tie leaves a reading out" {
   expect ask(after_ann(), none, "survey agreed").ends_with("\nToo vague to draw: none")
   expect ask(after_a_tie(), none, "survey agreed")
@@ -44,7 +41,7 @@ test "the survey draws the larger group, and says that it left readings out" {
   expect ask(state, none, "map 1 agreed").ends_with("\nLeft out: 1 2 3")
   survey = ask(state, none, "survey agreed")
   expect digits_on(survey) == ["R11:1", "R12:1"]
-  expect lists_of(survey) == [
+  expect findings_of(survey) == [
     "Pinned to 12 squares or fewer: 1",
     "Too vague to draw: none",
     "Readings were left out of: 1. See: map 1 agreed",
@@ -58,8 +55,8 @@ test "blasts and second parts are named too, but only for agreed" {
     "Blasts, so not drawn: 2",
     "Too vague to draw: none",
   ]
-  expect lists_of(ask(state, none, "survey without bob bob2")) == lists
-  expect lists_of(ask(state, none, "survey agreed"))
+  expect findings_of(ask(state, none, "survey without bob bob2")) == lists
+  expect findings_of(ask(state, none, "survey agreed"))
     == lists + ["Readings were left out of: 1 2 2b. See: map 1 agreed"]
 }
 
@@ -67,7 +64,7 @@ test "a vague part is named too, after any conflict" {
   var state = after_a_tie()
   shake(edit state)
   publish_gaps(edit state, "bob", "2b", [75])  // No square is this far away.
-  expect lists_of(ask(state, none, "survey agreed"))[1..] == [
+  expect findings_of(ask(state, none, "survey agreed"))[1..] == [
     "Too vague to draw: 2 2b",
     "CONFLICT, so not drawn: 1. Try: map 1 agreed",
     "Readings were left out of: 2b. See: map 2b agreed",

@@ -62,6 +62,17 @@ pub fn ask(state: State, viewer: Name?, line: Str) -> Text {
   commands.answer(state, viewer, query)
 }
 
+// What a player is told in answer to any line, be it a reply or a refusal.
+pub fn told(edit state: State, viewer: Name?, line: Str) -> Text {
+  match protocol.parse(line) {
+    :query(_) => ask(state, viewer, line)
+    :action(_) => play(edit state, commands.signed_in(viewer), line)
+    :join(_) | :login(_, _) | :quit => "This is up to the session."
+  } catch refusal {
+    "! {refusal.message()}"
+  }
+}
+
 pub fn square_named(name: Str) -> Square { Square.parse(name) else panic("no such square") }
 
 // The gap that the latest tremor's main source made at a station.
@@ -87,6 +98,19 @@ pub fn publish_gaps(edit state: State, name: Name, part: Str, gaps: [Int], toler
     publish_gap(edit state, name, part, "{stations[at]}", gap, tolerance)
   }
 }
+
+pub fn last_line(reply: Str) -> Text { reply.lines().last() else panic("no reply") }
+
+// A map or a survey has a heading, and then the island's rows between two lines of letters.
+const lines_above_caption = 1 + island.height + 2
+
+// The lines below the chart. The first is its legend.
+pub fn caption_of(reply: Str) -> List<Text> {
+  reply.lines()[lines_above_caption..].map(line => Text(line))
+}
+
+// What a map or a survey has found, which it says below its legend.
+pub fn findings_of(reply: Str) -> List<Text> { caption_of(reply)[1..] }
 
 // Each square of a survey that has a digit, with that digit.
 pub fn digits_on(survey: Str) -> List<Text> {

@@ -1,11 +1,11 @@
-fn square(name: Str) -> Square { Square.parse(name) else panic("no such square") }
+import ./games { square_named }
 
 fn numbered(rings: [Ring]) -> List<Reading> {
   List.filled_by(rings.size, i => Reading { number: i + 1, observer: "ann", ring: rings[i] })
 }
 
 fn ring(station: Str, gap: waves.Second) -> Ring {
-  Ring { station: square(station), gap, tolerance: 1 }
+  Ring { station: square_named(station), gap, tolerance: 1 }
 }
 
 test "with no readings, every square is a candidate" {
@@ -14,8 +14,8 @@ test "with no readings, every square is a candidate" {
 
 test "two rings leave two places, and a third picks one" {
   rings = [ring("H10", 10), ring("N10", 10), ring("K18", 8)]
-  north = ["J6", "K6", "L6"].map(name => square(name))
-  south = ["J14", "K14", "L14"].map(name => square(name))
+  north = ["J6", "K6", "L6"].map(name => square_named(name))
+  south = ["J14", "K14", "L14"].map(name => square_named(name))
   expect locate(numbered(rings[..2])) == :area(north + south)
   expect locate(numbered(rings)) == :area(south)
 }

@@ -1,23 +1,10 @@
 // One game with a second quake, in stages that follow each other.
 import random
-import ./games { ask, digits_on, island_of, play, play_all, quake, settle, shake, shake_with }
+import ./games { ask, digits_on, island_of, play, play_all, quake, settle, shake, shake_with, told }
 import ./geology { Tremor }
 import ./observers { Name }
 import ./state { State }
-import ./protocol
 import ./news
-
-fn refusal_of(state: State, name: Name, line: Str) -> Text {
-  var draft = copy state
-  _ = match protocol.parse(line) {
-    :action(_) => play(edit draft, name, line)
-    else => ask(state, name, line)
-  } catch refusal {
-    return refusal.message()
-  }
-
-  "It wasn't refused."
-}
 
 fn after_tremor_1() -> State {
   var state = island_of([("ann", "I5 U9 G17"), ("bob", "N11")])
@@ -239,15 +226,15 @@ test "a tremor from before there were parts keeps the old rule, for its main rea
 test "a refusal names the part, unless it's of a trace" {
   var state = after_tremor_2()
   settle(edit state, "cy")
-  expect refusal_of(state, "cy", "publish 1b") == "You had no station up during tremor 1b."
+  expect told(edit state, "cy", "publish 1b") == "! You had no station up during tremor 1b."
   line = each("map 9b", "readings 9b", "pick 9b I5 3 9", "publish 9b")
-  expect refusal_of(state, "ann", line) == "There's no tremor 9b on record."
-  expect refusal_of(state, "ann", "trace 9b") == "There's no tremor 9 on record."
-  expect refusal_of(state, "ann", "map 99") == "There's no tremor 99 on record."
+  expect told(edit state, "ann", line) == "! There's no tremor 9b on record."
+  expect told(edit state, "ann", "trace 9b") == "! There's no tremor 9 on record."
+  expect told(edit state, "ann", "map 99") == "! There's no tremor 99 on record."
 
   shake(edit state, 3)
-  expect refusal_of(state, "ann", "pick 1b I5 20 41") == "Tremor 1b is closed."
-  expect refusal_of(state, "ann", "trace 1b") == "Tremor 1 is closed."
+  expect told(edit state, "ann", "pick 1b I5 20 41") == "! Tremor 1b is closed."
+  expect told(edit state, "ann", "trace 1b") == "! Tremor 1 is closed."
 }
 
 test "a second part is forgotten with its tremor" {

@@ -1,4 +1,4 @@
-import ./games { ask, new_game }
+import ./games { ask, last_line, new_game }
 import ./parts { main_rank, second_rank }
 import ./scoring
 import ./sheets { Pick }
@@ -50,7 +50,7 @@ test "a drill judges an answer as the game would" (number: Int, rank: Rank, tole
   Drill { tremor, station, .. } = drill(number)
   for slow in 0..50 by 3 {
     pick = Pick { arrivals: Arrivals { fast: 0, slow }, tolerance }
-    verdict = check_answer(number, rank, pick.arrivals).lines().last() else panic("no reply")
+    verdict = last_line(check_answer(number, rank, pick.arrivals))
     off_by = verdict.words().filter_map(word => word.to_int()).first() else 0
     judgment = scoring.judge(pick.ring(station), rank, tremor)
     expect (verdict == "There was no second quake.") == (judgment is :no_second_quake)

@@ -1,7 +1,5 @@
-import ./games { ask, new_game, play, shake }
+import ./games { ask, new_game, play, shake, square_named }
 import ./news
-
-fn square(name: Str) -> Square { Square.parse(name) else panic("no such square") }
 
 test "a prediction is drawn and erased along lines, within its limit" {
   var state = new_game()
@@ -20,7 +18,7 @@ test "erase rubs out one square, or the whole line through several" {
     _ = play(edit state, "ann", line)
   }
 
-  expect state.observer("ann").prediction == Set.of([square("G8"), square("K8")])
+  expect state.observer("ann").prediction == Set.of([square_named("G8"), square_named("K8")])
   _ = play(edit state, "ann", "predict F8 L8")
   expect play(edit state, "ann", "erase F8 L8").contains("on 0 of the 40 squares")
 }
@@ -28,7 +26,7 @@ test "erase rubs out one square, or the whole line through several" {
 test "a prediction is settled once, against the faults of its own season" {
   var state = new_game()
   shake(edit state, 20)
-  state.faults = island.path([square("F8"), square("P8")])
+  state.faults = island.path([square_named("F8"), square_named("P8")])
   _ = play(edit state, "ann", "predict O8 R8")
   _ = play(edit state, "ann", "predict P8")
   _ = play(edit state, "bob", "predict F10")

@@ -1,19 +1,8 @@
 // The proofs compare one reply at a time. These tests play whole games, from the lines that are
 // typed, and so would also catch a secret that gets out as time moves on.
 import random
-import ./games { new_game, shake }
+import ./games { new_game, play, shake, told }
 import ./protocol { Verb }
-
-// What a player is told in answer to a line, be it a reply or a refusal.
-fn told(edit state: State, viewer: Name?, line: Str) -> Text {
-  match protocol.parse(line) {
-    :query(_) => games.ask(state, viewer, line)
-    :action(_) => games.play(edit state, commands.signed_in(viewer), line)
-    :join(_) | :login(_, _) | :quit => "This is up to the session."
-  } catch refusal {
-    "! {refusal.message()}"
-  }
-}
 
 // Every verb, and the arguments that are likeliest to get at Ann's work on this tremor.
 fn prying_lines(tremor: Int) -> List<Text> {
@@ -59,7 +48,7 @@ test "all season, nobody can tell whether I've picked or predicted" {
       "predict K8 M{rng.between(5, 12)}",
       "erase L8",
     ] {
-      _ = games.play(edit busy, "ann", line)
+      _ = play(edit busy, "ann", line)
     }
 
     expect_nobody_can_tell(edit busy, edit idle, prying_lines(tremor))
@@ -77,13 +66,13 @@ test "apart from my traces, nothing tells where the faults or an open tremor's s
     shake(edit b, seed: seed)
     for part in ["{tremor}", "{tremor}b"] {
       for line in ["pick {part} I5 3 20 5", "pick {part} F16 3 20 5", "publish {part}"] {
-        _ = games.play(edit a, "ann", line)
-        _ = games.play(edit b, "ann", line)
+        _ = play(edit a, "ann", line)
+        _ = play(edit b, "ann", line)
       }
 
       // A pick is answered with its trace, so that reply is left out. Publishing it is compared.
-      _ = games.play(edit a, "bob", "pick {part} T17 3 20 5")
-      _ = games.play(edit b, "bob", "pick {part} T17 3 20 5")
+      _ = play(edit a, "bob", "pick {part} T17 3 20 5")
+      _ = play(edit b, "bob", "pick {part} T17 3 20 5")
     }
 
     lines = prying_lines(tremor)
@@ -100,8 +89,8 @@ test "a closed tremor shows nothing of its sources but how its readings were jud
 
     // No source is this far away, so the reading is judged alike in both worlds.
     for line in ["pick {tremor} I5 0 75", "publish {tremor}"] {
-      _ = games.play(edit a, "ann", line)
-      _ = games.play(edit b, "ann", line)
+      _ = play(edit a, "ann", line)
+      _ = play(edit b, "ann", line)
     }
 
     expect news.since(a, "ann", tremor - 1) == news.since(b, "ann", tremor - 1)
@@ -114,7 +103,7 @@ test "a closed tremor shows nothing of its sources but how its readings were jud
 
 test "my traces are the same wherever others have planted" {
   var a = new_game(), b = new_game()
-  for line in ["lift I5", "plant J7"] { _ = games.play(edit b, "ann", line) }
+  for line in ["lift I5", "plant J7"] { _ = play(edit b, "ann", line) }
   shake(edit a)
   shake(edit b)
   traces = games.ask(a, "bob", "trace")
