@@ -1,6 +1,7 @@
 import random { Rng }
 import ./games {
-  ask, findings_of, last_line, new_game, play, publish_gap, publish_gaps, settle, shake,
+  ask, findings_of, island_of, last_line, new_game, play, publish_gap, publish_gaps, settle, shake,
+  told,
 }
 import ./state { State }
 
@@ -75,6 +76,20 @@ test "the survey draws pinned tremors, and reports the others" {
   expect ask(state, none, "survey without bob") == survey
   expect ask(state, none, "survey agreed")
     == "{survey}\nReadings were left out of: 2. See: map 2 agreed"
+}
+
+test "a survey's choice has to match a reading, but of any one tremor" {
+  var state = island_of([("ann", "I5 U9 G17")])
+  shake(edit state)
+  publish_gaps(edit state, "ann", "1", [7, 20, 20])
+  expect told(edit state, "ann", "survey only 3 4") == "! There's no reading 4 to choose."
+  expect told(edit state, "ann", "survey without bob") == "! There's no reading by bob to choose."
+
+  shake(edit state)
+  publish_gaps(edit state, "ann", "2", [7])
+  expect told(edit state, "ann", "map 2 only 3") == "! There's no reading 3 to choose."
+  expect findings_of(ask(state, "ann", "survey without 3"))
+    == ["Pinned to 12 squares or fewer: 1", "Too vague to draw: 2"]
 }
 
 test "a season's survey starts empty" {

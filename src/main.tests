@@ -100,6 +100,18 @@ test "anyone sees the stations, but only an observer plants one" {
   })
 }
 
+test "a station is lifted once, and quitting closes the connection" {
+  with_server(() => {
+    _ = join("ann")
+    _ = send("ann", "plant I5")
+    expect send("ann", "lift I5") == "You've lifted your station at I5."
+    expect send("ann", "lift I5") == "! You have no station at I5."
+    goodbye = write_bytes("ann", "quit\n", 1s)
+    expect goodbye.bytes() == "The needles scribble on.\n\n"
+    expect goodbye.is_closed()
+  })
+}
+
 fn receive(connection: Str) -> Text { write_bytes(connection, "", 1s).bytes().utf8_lossy() }
 
 // Waits until the connection is told of the next tremor, and returns that news.
@@ -129,6 +141,20 @@ test "a tremor that comes before I log in doesn't deny my stations" {
     expect next_news("again") == "* The ground shakes! This is tremor 1. You aren't signed in."
     _ = send("again", login)
     expect send("again", "trace").count("Tremor 1 at ") == 3
+  })
+}
+
+test "a visitor is told of a season's last tremor, and of its end" {
+  with_restless_server(() => {
+    _ = send("visitor", "")
+    for _ in 1..20 { _ = next_news("visitor") }
+    expect next_news("visitor")
+      == "* The ground shakes! This is tremor 20, the season's last. You aren't signed in."
+    expect next_news("visitor").lines() == [
+      "* Season 1 is over, and the faults have moved. See where they ran: faults",
+      "* Nobody won it.",
+      "* The ground shakes! This is tremor 21. You aren't signed in.",
+    ]
   })
 }
 
@@ -564,5 +590,20 @@ test "a stop loses no more than it may, and a restart doesn't draw the wait agai
       (first_stretch, kept) = (stretch, elapsed)
       wait(pace)
     }
+  })
+}
+
+test "the server doesn't start at a pace that's out of range" {
+  scenarios.run(main, autostart: false, () => {
+    outcome = scenarios.run_command("--listen 127.0.0.1:8090 --pace {each("99ms", "25h")}")
+    expect outcome.stderr == "error: --pace must be 100ms to 24h\n"
+    expect outcome.exit_code == 2
+  })
+}
+
+test "the server runs at the fastest pace" {
+  with_pace(100ms, () => {
+    wait(1s)
+    expect scenarios.stored_rows("tremors").size >= 7
   })
 }

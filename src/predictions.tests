@@ -1,4 +1,4 @@
-import ./games { ask, new_game, play, shake, square_named }
+import ./games { ask, last_line, new_game, play, settle, shake, square_named, told }
 import ./news
 
 test "a prediction is drawn and erased along lines, within its limit" {
@@ -23,6 +23,19 @@ test "erase rubs out one square, or the whole line through several" {
   expect play(edit state, "ann", "erase F8 L8").contains("on 0 of the 40 squares")
 }
 
+test "erase needs squares or all, and may name the sea, though predict may not" {
+  var state = new_game()
+  _ = play(edit state, "ann", "predict F8 L8")
+  expect told(edit state, "ann", "erase") == "! Usage: erase SQUARE... | all"
+  expect told(edit state, "ann", "erase all F8")
+    == "! A square is a letter and a number, from A1 to Z20."
+  expect told(edit state, "ann", "erase A1").contains("on 7 of the 40 squares")
+  expect told(edit state, "ann", "erase A8 G8").contains("on 5 of the 40 squares")
+  expect told(edit state, "ann", "predict J17 Q17") == "! M17 is at sea."
+  expect told(edit state, "ann", "predict").contains("on 5 of the 40 squares")
+  expect told(edit state, "ann", "erase ALL").contains("on 0 of the 40 squares")
+}
+
 test "a prediction is settled once, against the faults of its own season" {
   var state = new_game()
   shake(edit state, 20)
@@ -42,6 +55,19 @@ test "a prediction is settled once, against the faults of its own season" {
   shake(edit state, 20)
   expect state.observer("ann").total_points == 19 and state.observer("bob").total_points == -4
   expect ask(state, none, "faults").ends_with("Nobody won it.")
+}
+
+test "up to three winners are named, and more are counted" {
+  (names, winners) = each(("ann bob cy", "ann and bob and cy"), ("ann bob cy dee", "4 observers"))
+  var state = State.new()
+  shake(edit state)
+  for name in names.words() {
+    settle(edit state, Name(name))
+    _ = play(edit state, Name(name), "predict {state.faults[0]}")
+  }
+
+  shake(edit state, 20)
+  expect last_line(ask(state, none, "faults")) == "It was won by {winners}, with 10 points."
 }
 
 test "a prediction made before the first tremor counts" {
