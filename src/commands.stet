@@ -15,6 +15,7 @@ import ./refusal { Refusal }
 import ./reports
 import ./state { State }
 import ./stations
+import ./survey
 
 spec fn part_meant(state: State, named: Part?) -> Part {
   named else Part { tremor: state.latest, rank: parts.main_rank }
@@ -63,7 +64,7 @@ pub fn answer(state: State, viewer: Name?, query: Query) -> Text {
       state.check_on_record(part)
       atlas.show_map(state.board, part, choice)
     }
-    :survey(choice) => atlas.show_survey(state.board, state.latest, choice)
+    :survey(choice) => survey.show(state.board, state.latest, choice)
     :prediction => predictions.show(state, signed_in(viewer))
     :last_faults => predictions.show_last_faults(state, viewer)
     :scores => reports.list_scores(state.profiles(), viewer)
