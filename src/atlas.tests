@@ -1,8 +1,9 @@
-import random { Rng }
+import random
 import ./games {
   ask, findings_of, island_of, last_line, new_game, play, publish_gap, publish_gaps, settle, shake,
   told,
 }
+import ./ruler { area_of, chosen_by, grid, Published, symbol_at }
 import ./state { State }
 
 // Ann's three readings of tremor 1 meet at K8.
@@ -227,103 +228,21 @@ test "the survey lists each tied tremor, and points to the first" {
   expect ask(state, none, "map 4 agreed").ends_with("\nSee one with: map 4 only NUMBERS")
 }
 
-// What follows is a plain model of the maps, with a ruler for the distances. It shares no code with
-// the server, and knows a square only by its name.
-data Published { number: Int, by: Text, station: Text, gap: Int, tolerance: Int }
-
-const grid = List.filled_by(26 * 20, i => "{Char(u8(65 + i % 26))}{i / 26 + 1}")
-
-const quarries: List<Text> = ["P7", "H13", "S15"]
-
-fn row_of(square: Str) -> Int { square[1..].to_int() else panic("no such square") }
-
-fn distance(a: Str, b: Str) -> F64 {
-  across = Int(a[0]) - Int(b[0])
-  down = row_of(a) - row_of(b)
-  F64(across * across + down * down).sqrt()
-}
-
-fn Published.fits(self, square: Str) -> Bool {
-  ((2.0 * distance(@station, square)).round() - F64(@gap)).abs() <= F64(@tolerance)
-}
-
-fn area_of(readings: [Published]) -> List<Text> {
-  grid.filter(square => readings.all(reading => reading.fits(square)))
-}
-
-// These come in the order of their first squares.
-fn largest_groups(readings: [Published]) -> List<List<Published>> {
-  var groups = List<List<Published>>()
-  for square in grid {
-    groups.push_unique(readings.filter(reading => reading.fits(square)))
-  }
-
-  groups.filter(group => groups.all(other => other.size <= group.size))
-}
-
-// This is none for a tie.
-fn chosen_by(choice: Str, readings: [Published]) -> List<Published>? {
-  words = choice.words().list()
-  match words.first() else "" {
-    "only" => readings.filter(it => words.has(it.by) or words.has("{it.number}"))
-    "without" => readings.filter(it => not words.has(it.by) and not words.has("{it.number}"))
-    "agreed" => {
-      [group] = largest_groups(readings) else return none
-      group
-    }
-    else => copy readings
-  }
-}
-
-// Finds the square as a player would, under its letter and beside its number.
-fn symbol_at(reply: Str, square: Str) -> u8 {
-  lines = reply.lines()
-  column = lines[1].find(square[0]) else panic("no such column")
-  row = lines.first_where(line => line.starts_with("{square[1..].pad_start(2)} "))
-    else panic("no such row")
-  row[column]
-}
-
-// Most stations give a reading, and most readings are near the mark, so areas and conflicts are
-// both common. So are areas on and around the quarries.
-fn publish_some(edit state: State, edit rng: Rng, part: Str) -> List<Published> {
-  var readings = List<Published>()
-  source = if rng.chance(0.3) { quarries[rng.below(3)] } else { grid[rng.below(grid.size)] }
-  stations = [("ann", "I5"), ("ann", "N11"), ("ann", "F16"), ("bob", "S4"), ("bob", "N11")]
-  for (by, station) in rng.sample(stations, rng.between(0, 5)) {
-    true_gap = (2.0 * distance(source, station)).round().to_int_clamped(0, 75)
-    gap = if rng.chance(0.2) { rng.between(0, 75) } else { max(true_gap + rng.between(-1, 1), 0) }
-    tolerance = rng.between(1, 5)
-    publish_gap(edit state, by, part, station, gap, tolerance)
-    readings.push(Published { number: readings.size + 1, by, station, gap, tolerance })
-  }
-
-  readings
-}
-
-// One choice of each kind, whose names and numbers all match some of these readings.
-fn some_choices(readings: [Published], edit rng: Rng) -> List<Text> {
-  if readings.is_empty() { return ["", "agreed"] }
-  words = readings.flat_map(reading => [reading.by, "{reading.number}"])
-  listed = rng.sample(words, rng.between(1, 2)).join(" ")
-  ["", "agreed", "only {listed}", "without {listed}"]
-}
-
 test "a map agrees with a ruler, and a conflict blames readings that contradict" (seed: u64) {
   set_time_limit(120s)
   var rng = random.new(seed), state = new_game()
   shake(edit state)
   (part, other_part) = if rng.chance(0.5) { ("1", "1b") } else { ("1b", "1") }
-  readings = publish_some(edit state, edit rng, part)
+  readings = ruler.publish_some(edit state, edit rng, part)
   shake(edit state)
 
   // No other part's readings may get in.
-  for other in [other_part, "2", "2b"] { _ = publish_some(edit state, edit rng, other) }
+  for other in [other_part, "2", "2b"] { _ = ruler.publish_some(edit state, edit rng, other) }
 
-  for choice in some_choices(readings, edit rng) {
+  for choice in ruler.some_choices(readings, edit rng) {
     map = ask(state, none, "map {part} {choice}")
     chosen = chosen_by(choice, readings) else {
-      expect map == report_of_tie(part, readings)
+      expect map == ruler.report_of_tie(part, readings)
       continue
     }
 
@@ -332,7 +251,7 @@ test "a map agrees with a ruler, and a conflict blames readings that contradict"
     if area.is_empty() {
       lines = map.lines()
       expect lines[1] == "CONFLICT: no square fits all of these readings."
-      blamed = lines[2..lines.size - 2].map(line => reading_in(line, chosen))
+      blamed = lines[2..lines.size - 2].map(line => ruler.reading_in(line, chosen))
       expect area_of(blamed).is_empty()
     } else {
       expect grid.filter(square => symbol_at(map, square) == '#') == area
@@ -340,37 +259,9 @@ test "a map agrees with a ruler, and a conflict blames readings that contradict"
       expect findings[0].starts_with("{area.size} square")
       expect findings[0].cut(':').1 == if area.size <= 12 { " {area.join(" ")}" } else { none }
       expect findings[1..].join("\n")
-        == if choice == "agreed" { left_out(chosen, readings) } else { "" }
+        == if choice == "agreed" { ruler.left_out(chosen, readings) } else { "" }
     }
   }
-}
-
-// The line that follows the caption of an agreed map, if any does.
-fn left_out(chosen: [Published], readings: [Published]) -> Text {
-  numbers = readings.filter(it => not chosen.has(it)).map(it => "{it.number}")
-  if numbers.is_empty() { "" } else { "Left out: {numbers.join(" ")}" }
-}
-
-fn report_of_tie(part: Str, readings: [Published]) -> Text {
-  groups = largest_groups(readings)
-  var report = "Tremor {part}, from {readings.size} of {readings.size} readings\n"
-  report.add("CONFLICT: {groups.size} groups of readings agree equally well.\n")
-  for group in groups.first_items(5) {
-    area = area_of(group)
-    size = if area.size == 1 { "1 square" } else { "{area.size} squares" }
-    report.add("At {area[0]} ({size}): {group.map(it => "{it.number}").join(" ")}\n")
-  }
-
-  if groups.size > 5 { report.add("and {groups.size - 5} more\n") }
-  report + "See one with: map {part} only NUMBERS"
-}
-
-// The chosen reading that this line of a conflict describes.
-fn reading_in(line: Str, chosen: [Published]) -> Published {
-  chosen.first_where(it => {
-    line.trim().starts_with("{it.number}  {it.by}: gap {it.gap} +/- {it.tolerance} s")
-      and line.ends_with(" from {it.station}")
-  }) else panic("a conflict blames a reading that wasn't chosen")
 }
 
 // These rings are thin and unrelated, so they often tie, in many groups and in several patches.
@@ -386,11 +277,11 @@ test "as wild readings come in, agreed reports each tie, and its area never grow
     if chosen_by("agreed", readings) is some(chosen) {
       area = grid.filter(square => symbol_at(map, square) == '#')
       expect area == area_of(chosen)
-      expect findings_of(map)[1..].join("\n") == left_out(chosen, readings)
+      expect findings_of(map)[1..].join("\n") == ruler.left_out(chosen, readings)
       if area_before is some(squares) { expect area.all(square => squares.has(square)) }
       area_before = area
     } else {
-      expect map == report_of_tie("1", readings)
+      expect map == ruler.report_of_tie("1", readings)
       area_before = none
     }
   }
@@ -403,24 +294,24 @@ test "a survey agrees with a ruler" (seed: u64) {
   for tremor in 1..=4 {
     shake(edit state)
     for part in ["{tremor}", "{tremor}b"] {
-      readings = publish_some(edit state, edit rng, part)
+      readings = ruler.publish_some(edit state, edit rng, part)
       if part.ends_with("b") and readings.is_empty() { continue }
       names.push(part)
       season.push(readings)
     }
   }
 
-  for choice in some_choices(season.flat_map(readings => copy readings), edit rng) {
+  for choice in ruler.some_choices(season.flat_map(readings => copy readings), edit rng) {
     areas = season.map(readings => chosen_by(choice, readings).map(it => area_of(it)) else [])
     survey = ask(state, none, "survey {choice}")
     tremors = List.filled_by(names.size, i => (names[i], areas[i]))
     for label in ["Pinned", "Blasts", "Too vague", "CONFLICT"] {
-      expect tremors_after(label, survey)
-        == tremors.filter(((name, area)) => list_for(name, area) == label).map(it => it.0)
+      expect ruler.tremors_after(label, survey)
+        == tremors.filter(((name, area)) => ruler.list_for(name, area) == label).map(it => it.0)
     }
 
-    expect survey.contains("Blasts") == not tremors_after("Blasts", survey).is_empty()
-    pinned = tremors_after("Pinned", survey)
+    expect survey.contains("Blasts") == not ruler.tremors_after("Blasts", survey).is_empty()
+    pinned = ruler.tremors_after("Pinned", survey)
     for square in grid {
       count = tremors.count(((name, area)) => pinned.has(name) and area.has(square))
       expect (symbol_at(survey, square).to_digit(10) else 0) == count
@@ -440,7 +331,7 @@ test "a survey agrees with a ruler" (seed: u64) {
     }
 
     expect survey.ends_with(note) and survey.count("left out") == note.count("left out")
-    if tremors_after("CONFLICT", survey).first() is some(first) {
+    if ruler.tremors_after("CONFLICT", survey).first() is some(first) {
       hint = if choice == "agreed" { "map {first} agreed" } else { "survey agreed" }
       expect survey.ends_with(". Try: {hint}{note}")
     }
@@ -449,20 +340,4 @@ test "a survey agrees with a ruler" (seed: u64) {
 
 fn says_left_out(state: State, part: Str) -> Bool {
   last_line(ask(state, none, "map {part} agreed")).starts_with("Left out:")
-}
-
-fn tremors_after(label: Str, survey: Str) -> List<Text> {
-  line = survey.lines().first_where(it => it.starts_with(label)) else return []
-  (line.cut(':').1 else "").cut('.').0
-    .words()
-    .filter(word => word != "none")
-    .map(word => Text(word))
-}
-
-// How the line that should list this tremor begins.
-fn list_for(name: Str, area: [Text]) -> Str {
-  if area.is_empty() { return "CONFLICT" }
-  if area.size > 12 { return "Too vague" }
-  has_a_quarry = quarries.any(quarry => area.has(quarry))
-  if has_a_quarry and not name.ends_with("b") { "Blasts" } else { "Pinned" }
 }
