@@ -99,6 +99,26 @@ pub fn publish_gaps(edit state: State, name: Name, part: Str, gaps: [Int], toler
   }
 }
 
+// Ann's three readings of tremor 1 meet at K8.
+pub fn located_game(seed: u64 = 1) -> State {
+  var state = new_game()
+  shake(edit state, seed: seed)
+  publish_gaps(edit state, "ann", "1", [7, 8, 18])
+  state
+}
+
+// Tremor 1 has a reading for each station, gap and tolerance, each by an observer of its own.
+pub fn game_with(readings: [(Text, Int, Int)]) -> State {
+  var state = State.new()
+  for at, (station, _, _) in readings { settle(edit state, "player{at}", station) }
+  shake(edit state)
+  for at, (station, gap, tolerance) in readings {
+    publish_gap(edit state, "player{at}", "1", station, gap, tolerance)
+  }
+
+  state
+}
+
 pub fn last_line(reply: Str) -> Text { reply.lines().last() else panic("no reply") }
 
 // A map or a survey has a heading, and then the island's rows between two lines of letters.

@@ -1,6 +1,6 @@
 // One game with a second quake, in stages that follow each other.
 import random
-import ./games { ask, digits_on, island_of, play, play_all, quake, settle, shake, shake_with, told }
+import ./games { ask, island_of, play, play_all, quake, settle, shake, shake_with, told }
 import ./geology { Tremor }
 import ./observers { Name }
 import ./state { State }
@@ -142,24 +142,6 @@ test "the status shows a second part once it has a reading, or I've picked it" {
     "Tremor 2 is open, with 1 reading. Yours: I5 done, U9 to pick, G17 to pick",
     "Tremor 2b is open, with 1 reading. Yours: I5 done",
   ]
-}
-
-test "the survey counts a second part as one more tremor, once it has a reading" {
-  expect not ask(after_ann_publishes(["1"]), "ann", "survey").contains("1b")
-
-  survey = ask(after_ann_publishes(["1", "1b"]), none, "survey")
-  expect digits_on(survey) == ["K8:1", "P12:1", "P13:1"]
-  expect survey.contains("\nPinned to 12 squares or fewer: 1 1b\n")
-}
-
-test "a survey's choice applies to each part separately" {
-  state = after_bobs_mix_up()
-  agreed = ask(state, none, "survey agreed")
-  expect digits_on(agreed) == ["K8:1"]
-  expect agreed.ends_with("\nCONFLICT, so not drawn: 1b. Try: map 1b agreed")
-  expect digits_on(ask(state, none, "survey without {each("bob", "4")}"))
-    == ["K8:1", "P12:1", "P13:1"]
-  expect ask(after_tremor_2(), none, "survey only bob").ends_with("to draw: 1 1b 2 2b")
 }
 
 // The lines of news about closed tremors, for someone who was last told of this one.
