@@ -1,7 +1,7 @@
 import random
 import ./games {
-  ask, digits_on, findings_of, game_with, island_of, last_line, located_game, new_game, play,
-  publish_gap, publish_gaps, shake, told,
+  ask, blast, caption_of, digits_on, findings_of, game_with, island_of, last_line, located_game,
+  new_game, play, publish_gap, publish_gaps, quake, shake, shake_with, told,
 }
 import ./ruler { area_of, chosen_by, grid, Published, symbol_at }
 import ./state { State }
@@ -22,7 +22,7 @@ test "the survey draws pinned tremors, and reports the others" {
     == "{survey}\nReadings were left out of: 2. See: map 2 agreed"
 }
 
-test "a survey's choice has to match a reading, but of any one tremor" {
+test "a survey's choice has to match a reading of at least one tremor" {
   var state = island_of([("ann", "I5 U9 G17")])
   shake(edit state)
   publish_gaps(edit state, "ann", "1", [7, 20, 20])
@@ -89,7 +89,7 @@ test "a further reading settles a tie, and the tremor is drawn with a note" {
 
 fn after_the_main_part() -> State {
   var state = island_of([("ann", "I5 U9 G17"), ("bob", "N11")])
-  shake(edit state)
+  shake_with(edit state, [quake("K8", start: 6), quake("P13", start: 15)])
   publish_gaps(edit state, "ann", "1", [7, 20, 20])
   state
 }
@@ -124,6 +124,234 @@ test "a survey's choice applies to each part separately" {
   shake(edit state)
   for part in ["2", "2b"] { publish_gaps(edit state, "ann", part, [8]) }
   expect ask(state, none, "survey only bob").ends_with("to draw: 1 1b 2 2b")
+}
+
+// Blasts. One game in stages that follow each other: a quake at L8, a blast at the quarry at P7
+// with a second quake at Q13, and a blast at the quarry at S15, which Bob misreads.
+
+fn island_for_blasts() -> State { island_of([("ann", "J5 V9 H17"), ("bob", "O11")]) }
+
+fn after_a_quake() -> State {
+  var state = island_for_blasts()
+  shake_with(edit state, [quake("L8")])
+  publish_gaps(edit state, "ann", "1", [7, 20, 20])
+  state
+}
+
+fn after_a_blast(gaps: [Int]) -> State {
+  var state = after_a_quake()
+  shake_with(edit state, [blast("P7"), quake("Q13", start: 10)])
+  publish_gaps(edit state, "ann", "2", gaps)
+  state
+}
+
+fn after_its_second_part() -> State {
+  var state = after_a_blast([13, 13, 26])
+  publish_gaps(edit state, "ann", "2b", [21, 13, 20])
+  state
+}
+
+fn after_another_blast() -> State {
+  var state = after_its_second_part()
+  shake_with(edit state, [blast("S15")])
+  publish_gaps(edit state, "ann", "3", [27, 13, 22], tolerance: 2)
+  state
+}
+
+fn after_bobs_miss() -> State {
+  var state = after_another_blast()
+  publish_gaps(edit state, "bob", "3", [20])
+  state
+}
+
+test "a survey with no blasts has no line for them" {
+  survey = ask(after_a_quake(), "ann", "survey")
+  expect digits_on(survey) == ["L8:1"]
+  expect caption_of(survey) == [
+    "A digit counts the pinned tremors that fit there.",
+    "Pinned to 12 squares or fewer: 1",
+    "Too vague to draw: none",
+  ]
+}
+
+test "a blast that's too vague stays in that list" {
+  state = after_a_blast([13])
+  expect ask(state, "ann", "map 2").ends_with("\n50 squares fit.")
+  expect findings_of(ask(state, "ann", "survey"))
+    == ["Pinned to 12 squares or fewer: 1", "Too vague to draw: 2"]
+}
+
+test "a pinned blast is set aside, and its quarry shows" {
+  state = after_a_blast([13, 13])
+  expect ask(state, "ann", "map 2").ends_with("\n11 squares fit: Q4 P5 Q5 P6 Q6 P7 O8 P8 O9 P9 O10")
+  survey = ask(state, "ann", "survey")
+  expect digits_on(survey) == ["L8:1"]
+  expect survey.contains("\n 7      , . . . . . . . . . . . . Q . ")
+  expect findings_of(survey)
+    == ["Pinned to 12 squares or fewer: 1", "Blasts, so not drawn: 2", "Too vague to draw: none"]
+
+  narrowed = after_a_blast([13, 13, 26])
+  expect ask(narrowed, "ann", "map 2").ends_with("\n2 squares fit: P6 P7")
+  expect ask(narrowed, "ann", "survey") == survey
+  expect ask(narrowed, none, "survey") == survey
+}
+
+test "a blast's second part is drawn" {
+  survey = ask(after_its_second_part(), "ann", "survey")
+  expect digits_on(survey) == ["L8:1", "Q12:1", "Q13:1"]
+  expect findings_of(survey)[..2]
+    == ["Pinned to 12 squares or fewer: 1 2b", "Blasts, so not drawn: 2"]
+}
+
+test "blasts are listed in rising order" {
+  state = after_another_blast()
+  expect ask(state, "ann", "map 3").ends_with("\n5 squares fit: S14 R15 S15 T15 S16")
+  survey = ask(state, "ann", "survey")
+  expect digits_on(survey) == ["L8:1", "Q12:1", "Q13:1"]
+  expect findings_of(survey)[1] == "Blasts, so not drawn: 2 3"
+}
+
+test "a blast in conflict stays in that list, and each choice is judged by its own readings" {
+  state = after_bobs_miss()
+  expect findings_of(ask(state, "ann", "survey")) == [
+    "Pinned to 12 squares or fewer: 1 2b",
+    "Blasts, so not drawn: 2",
+    "Too vague to draw: none",
+    "CONFLICT, so not drawn: 3. Try: survey agreed",
+  ]
+  anns = ask(after_another_blast(), "ann", "survey")
+  expect ask(state, "ann", "survey without bob") == anns
+  expect ask(state, "ann", "survey agreed")
+    == "{anns}\nReadings were left out of: 3. See: map 3 agreed"
+
+  bobs = ask(state, "ann", "survey only bob")
+  expect digits_on(bobs).is_empty()
+  expect findings_of(bobs) == ["Pinned to 12 squares or fewer: none", "Too vague to draw: 1 2 2b 3"]
+}
+
+test "a closed blast is still set aside, and its readings earn their points" {
+  var state = after_bobs_miss()
+  shake(edit state, 4)
+  survey = ask(state, "ann", "survey agreed")
+  expect digits_on(survey) == ["L8:1", "Q12:1", "Q13:1"]
+  expect findings_of(survey)[1..] == [
+    "Blasts, so not drawn: 2 3",
+    "Too vague to draw: 4 5 6 7",
+    "Readings were left out of: 3. See: map 3 agreed",
+  ]
+  expect state.observer("ann").total_points == 57
+  expect state.observer("bob").total_points == -3
+}
+
+test "what really shook has no say, whether the tremor is open or closed" {
+  var state = island_for_blasts()
+  source = each(blast("P7"), quake("P7"), quake("L8"))
+  shake_with(edit state, [source])
+  publish_gaps(edit state, "ann", "1", [13, 13, 26])
+  shake_with(edit state, [source])
+  publish_gaps(edit state, "ann", "2", [7, 20, 20])
+  shake(edit state, each(0, 4))
+  survey = ask(state, none, "survey")
+  expect digits_on(survey) == ["L8:1"]
+  expect findings_of(survey)[..2] == ["Pinned to 12 squares or fewer: 2", "Blasts, so not drawn: 1"]
+}
+
+test "a second part is drawn even on a quarry" {
+  var state = island_for_blasts()
+  shake_with(edit state, [blast("P7"), quake("P7", start: 10)])
+  for part in ["1", "1b"] { publish_gaps(edit state, "ann", part, [13, 13, 26]) }
+  survey = ask(state, none, "survey")
+  expect digits_on(survey) == ["P6:1", "P7:1"]
+  expect findings_of(survey)[..2]
+    == ["Pinned to 12 squares or fewer: 1b", "Blasts, so not drawn: 1"]
+}
+
+// These stations put the area one square west of the quarry at P7.
+test "a tremor that's only beside a quarry is drawn" {
+  var state = island_of([("ann", "I5 U9 G17")])
+  shake_with(edit state, [quake("O7")])
+  publish_gaps(edit state, "ann", "1", [13, 13, 26])
+  survey = ask(state, none, "survey")
+  expect digits_on(survey) == ["O6:1", "O7:1"]
+  expect findings_of(survey) == ["Pinned to 12 squares or fewer: 1", "Too vague to draw: none"]
+}
+
+// Disputes. One game in stages that follow each other, in which Bob and a second name of his
+// outvote Ann.
+
+fn after_ann_alone() -> State {
+  var state = island_of([("ann", "I5 U9 G17"), ("bob", "I5 U9 G17"), ("bob2", "I5 U9 G17")])
+  shake(edit state)
+  publish_gaps(edit state, "ann", "1", [7, 20, 20])
+  state
+}
+
+fn after_a_tie() -> State {
+  var state = after_ann_alone()
+  publish_gaps(edit state, "bob", "1", [23, 8, 24])
+  state
+}
+
+fn after_ann_is_outvoted() -> State {
+  var state = after_a_tie()
+  publish_gaps(edit state, "bob2", "1", [23])
+  state
+}
+
+fn after_more_disputes() -> State {
+  var state = after_ann_is_outvoted()
+  shake(edit state)
+  publish_gaps(edit state, "ann", "2", [15, 11, 27])
+  publish_gaps(edit state, "ann", "2b", [21, 13, 20])
+  for part in ["2", "2b"] { publish_gaps(edit state, "bob", part, [40]) }
+  state
+}
+
+test "neither agreement nor a tie leaves a reading out" {
+  expect ask(after_ann_alone(), none, "survey agreed").ends_with("\nToo vague to draw: none")
+  expect ask(after_a_tie(), none, "survey agreed")
+    .ends_with("\nCONFLICT, so not drawn: 1. Try: map 1 agreed")
+}
+
+test "the survey draws the larger group, and says that it left readings out" {
+  state = after_ann_is_outvoted()
+  expect ask(state, none, "map 1 agreed").ends_with("\nLeft out: 1 2 3")
+  survey = ask(state, none, "survey agreed")
+  expect digits_on(survey) == ["R11:1", "R12:1"]
+  expect findings_of(survey) == [
+    "Pinned to 12 squares or fewer: 1",
+    "Too vague to draw: none",
+    "Readings were left out of: 1. See: map 1 agreed",
+  ]
+}
+
+test "blasts and second parts are named too, but only for agreed" {
+  state = after_more_disputes()
+  lists: List<Text> = [
+    "Pinned to 12 squares or fewer: 1 2b",
+    "Blasts, so not drawn: 2",
+    "Too vague to draw: none",
+  ]
+  expect findings_of(ask(state, none, "survey without bob bob2")) == lists
+  expect findings_of(ask(state, none, "survey agreed"))
+    == lists + ["Readings were left out of: 1 2 2b. See: map 1 agreed"]
+}
+
+test "a vague part is named too, after any conflict" {
+  var state = after_a_tie()
+  shake(edit state)
+  publish_gaps(edit state, "bob", "2b", [75])  // No square is this far away.
+  expect findings_of(ask(state, none, "survey agreed"))[1..] == [
+    "Too vague to draw: 2 2b",
+    "CONFLICT, so not drawn: 1. Try: map 1 agreed",
+    "Readings were left out of: 2b. See: map 2b agreed",
+  ]
+}
+
+test "last season's disputes aren't named" {
+  var state = after_more_disputes()
+  shake(edit state, 19)
+  expect ask(state, none, "survey agreed").ends_with("\nToo vague to draw: 21")
 }
 
 // Random seasons, against the model in ruler.tests.
