@@ -33,6 +33,10 @@ pub spec fn is_a_map_of(text: [u8], outcome: List<Reading>?) -> Bool {
     and charts_the_area(body.parts('\n'), chosen)
 }
 
+pub spec fn tells_what_was_left_out(text: [u8], left_out: [Reading]) -> Bool {
+  left_out.is_empty() or text.ends_with("\nLeft out: " + list_numbers(left_out))
+}
+
 pub fn show_map(board: Board, part: Part, choice: Choice) -> Text {
   claim fails == choice.has_a_stray_selector(board.readings_of(part))
   claim if succeeds { is_a_map_of(result, choice.apply(board.readings_of(part))) }
@@ -41,9 +45,8 @@ pub fn show_map(board: Board, part: Part, choice: Choice) -> Text {
   }
 
   // What `agreed` says it left out is just what it didn't use.
-  claim if succeeds and choice is :agreed and choice.apply(board.readings_of(part)) is some(used) {
-    unused = board.readings_of(part).filter(reading => not used.has(reading))
-    unused.is_empty() or result.ends_with("\nLeft out: " + list_numbers(unused))
+  claim if succeeds and choice is :agreed {
+    tells_what_was_left_out(result, choices.left_out_by_agreed(board.readings_of(part)))
   }
 
   published = board.readings_of(part)
@@ -67,7 +70,7 @@ fn heading_for(part: Part, used: [Reading], published: [Reading]) -> Text {
 }
 
 fn all_but(chosen: [Reading], published: [Reading]) -> List<Reading> {
-  claim result == published.filter(reading => not chosen.has(reading))
+  claim result == choices.unused(published, chosen)
 
   used = Set.of(chosen)
   published.filter(reading => not used.has(reading))
@@ -79,7 +82,7 @@ fn draw_area(squares: [Square], chosen: [Reading], left_out: [Reading]) -> Text 
   }
 
   claim not result.starts_with("CONFLICT")
-  claim left_out.is_empty() or result.ends_with("\nLeft out: " + list_numbers(left_out))
+  claim tells_what_was_left_out(result, left_out)
 
   var drawing = Chart()
   drawing.mark(chosen.map(reading => reading.ring.station), 'o')
@@ -128,7 +131,7 @@ fn report_tie(part: Part, published: [Reading]) -> Text {
     """
 }
 
-pub fn list_numbers(readings: [Reading]) -> Text {
+fn list_numbers(readings: [Reading]) -> Text {
   numbers = readings.first_items(max_listed_readings).map(reading => "{reading.number}").join(" ")
   unlisted = readings.size - max_listed_readings
   if unlisted > 0 { "{numbers} and {unlisted.with_commas()} more" } else { numbers }

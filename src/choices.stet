@@ -56,6 +56,16 @@ pub fn Choice.apply(self, published: [Reading]) -> List<Reading>? {
   }
 }
 
+pub spec fn unused(published: [Reading], used: [Reading]) -> [Reading] {
+  published.filter(reading => not used.has(reading))
+}
+
+// In a tie, `agreed` makes no choice, and so leaves nothing out.
+pub spec fn left_out_by_agreed(published: [Reading]) -> [Reading] {
+  used = Choice.agreed.apply(published) else return []
+  unused(published, used)
+}
+
 // Asking for the same map again, once more has been published, never shows a new square. Only
 // `agreed` is let off, since it chooses afresh, and it has the next rule instead.
 pub proof fn publishing_never_enlarges_a_map(

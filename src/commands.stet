@@ -3,6 +3,7 @@
 import ./atlas
 import ./board { Key }
 import ./calendar { TremorNumber }
+import ./choices
 import ./desk
 import ./help
 import ./locate
@@ -37,10 +38,7 @@ pub fn answer(state: State, viewer: Name?, query: Query) -> Text {
   // What it says it left out is just what it didn't use.
   claim if succeeds and query is :map(named, :agreed) {
     published = state.board.readings_of(part_meant(state, named))
-    if locate.largest_agreement(published) is some(used) {
-      unused = published.filter(reading => not used.has(reading))
-      unused.is_empty() or result.ends_with("\nLeft out: " + atlas.list_numbers(unused))
-    }
+    atlas.tells_what_was_left_out(result, choices.left_out_by_agreed(published))
   }
 
   claim if query is :map(named, choice) {

@@ -6,7 +6,7 @@ import ./calendar { TremorNumber }
 import ./chart { Chart }
 import ./choices { Choice }
 import ./island { Square }
-import ./locate { Reading }
+import ./locate
 import ./parts { Part }
 
 pub fn show(board: Board, latest: TremorNumber, choice: Choice) -> Text {
@@ -48,15 +48,10 @@ fn place_all(board: Board, surveyed: [Part], choice: Choice) -> List<Placed> {
   surveyed.map(part => place(board, part, choice))
 }
 
-// This is when the part's `agreed` map ends with `Left out:`.
-spec fn leaves_a_reading_out(published: [Reading]) -> Bool {
-  Choice.agreed.apply(published) is some(used)
-    and not published.filter(reading => not used.has(reading)).is_empty()
-}
-
 fn place(board: Board, part: Part, choice: Choice) -> Placed {
   claim result.part == part
-  claim result.is_disputed == (choice is :agreed and leaves_a_reading_out(board.readings_of(part)))
+  claim result.is_disputed
+    == (choice is :agreed and not choices.left_out_by_agreed(board.readings_of(part)).is_empty())
   claim every square: Square { result.area.count_of(square) <= 1 }
   claim every square: Square {
     result.area.has(square)
