@@ -7,13 +7,18 @@ import ./help
 
 with scenarios
 
-fn with_server(scenario: fn()) {
-  scenarios.run(main, settings: ["--listen", "127.0.0.1:8090"], scenario)
+// With no pace, the server keeps its default.
+fn flags_for(pace: Duration?) -> List<Text> {
+  listen: List<Text> = ["--listen", "127.0.0.1:8090"]
+  if pace is some(given) { listen + ["--pace", "{given}"] } else { listen }
 }
 
-fn with_restless_server(scenario: fn()) {
-  scenarios.run(main, settings: ["--listen", "127.0.0.1:8090", "--pace", "6s"], scenario)
+fn with_server(pace: Duration? = none, scenario: fn()) {
+  scenarios.run(main, settings: flags_for(pace).map(flag => flag[..]), scenario)
 }
+
+// A pace for tests that wait through several tremors.
+const restless = 6s
 
 // Sends a line on the named connection, which stays open, and returns what comes back, apart from
 // the welcome and any news.
@@ -145,7 +150,7 @@ test "a tremor that comes before I log in doesn't deny my stations" {
 }
 
 test "a visitor is told of a season's last tremor, and of its end" {
-  with_restless_server(() => {
+  with_server(pace: restless, () => {
     _ = send("visitor", "")
     for _ in 1..20 { _ = next_news("visitor") }
     expect next_news("visitor")
@@ -281,13 +286,13 @@ test "readings are published whole, though the connection drops during a slow sa
 fn try_faults_at_the_next_tremor() {
   (stretch, elapsed) = saved_wait()
   latest = scenarios.stored_rows("tremors").size
-  wait(6s * stretch / 300 - elapsed - 400ms)
+  wait(restless * stretch / 300 - elapsed - 400ms)
   expect scenarios.stored_rows("tremors").size == latest
   simulate(() => wait(500ms))
 }
 
 test "whatever fails as a tremor closes, its readings are paid once" {
-  with_restless_server(() => {
+  with_server(pace: restless, () => {
     _ = ann_picks()
     _ = send("ann", "pick 1 i5 0 75")  // No source is this far away.
     _ = send("ann", "pick 1b i5 0 75")
@@ -306,7 +311,7 @@ test "whatever fails as a tremor closes, its readings are paid once" {
 
 test "whatever fails as a season ends, a predicted square is paid once" {
   set_time_limit(120s)
-  with_restless_server(() => {
+  with_server(pace: restless, () => {
     _ = join("ann")
     _ = send("ann", "predict k8")
     while not next_news("ann").contains("the season's last") {}
@@ -344,7 +349,7 @@ test "each kind of action is kept, if the power fails just after it's confirmed"
 }
 
 test "a reading that races its tremor's closing is either paid or refused" {
-  with_restless_server(() => {
+  with_server(pace: restless, () => {
     _ = ann_picks()
     _ = send("ann", "pick 1 i5 0 75")  // No source is this far away.
     for _ in 2..=4 { _ = next_news("ann") }
@@ -420,22 +425,13 @@ test "however a join ends, its name is still free or I've been sent its key" {
 
 test "a player may be silent for an hour, or take two minutes over a line" {
   (sent, limit) = each(("", 1h), ("sta", 2m))
-  scenarios.run(main, settings: ["--listen", "127.0.0.1:8090", "--pace", "24h"], () => {
+  with_server(pace: 24h, () => {
     _ = join("ann")
     _ = write_bytes("ann", sent, 1s)
     wait(limit - 10s)
     expect receive("ann") == ""
     wait(20s)
     expect receive("ann") == "! You've been quiet for a long time. Goodbye.\n\n"
-  })
-}
-
-fn flags_for(pace: Duration) -> List<Text> { ["--listen", "127.0.0.1:8090", "--pace", "{pace}"] }
-
-fn with_pace(pace: Duration, scenario: fn()) {
-  scenarios.run(main, autostart: false, () => {
-    start(flags_for(pace))
-    scenario()
   })
 }
 
@@ -459,7 +455,7 @@ fn tremors_so_far() -> Int {
 
 test "tremors come, though the server never runs for a whole wait" {
   how = each(Stop.all)
-  with_pace(3s, () => {
+  with_server(pace: 3s, () => {
     for _ in 0..4 {
       wait(1500ms)
       stop_server(how)
@@ -473,7 +469,7 @@ test "tremors come, though the server never runs for a whole wait" {
 
 test "time spent down brings no tremor" {
   how = each(Stop.all)
-  with_pace(3s, () => {
+  with_server(pace: 3s, () => {
     wait(500ms)
     stop_server(how)
     wait(5s)
@@ -492,7 +488,7 @@ data Run { length: RunLength, stop: Stop, paces_down: u8 }
 // the server has run.
 fn expect_steady_tremors(pace: Duration, runs: [Run]) {
   allowed_loss = max(pace / 10, 250ms)
-  with_pace(pace, () => {
+  with_server(pace, () => {
     // Between these lies the time that has to count toward the next tremor.
     var least = 0s, most = 0s
     var tremors = 0
@@ -530,7 +526,7 @@ test "runs that are only just longer than a stop may lose still add up" {
 }
 
 test "a new pace sets the wait, and one overdue tremor comes at once" {
-  with_pace(1h, () => {
+  with_server(pace: 1h, () => {
     wait(10m)
     stop_server(each(Stop.all))
     start(flags_for(3s))
@@ -543,7 +539,7 @@ test "a new pace sets the wait, and one overdue tremor comes at once" {
 }
 
 test "at a slower pace, the time that has run counts for no more than it was" {
-  with_pace(1m, () => {
+  with_server(pace: 1m, () => {
     wait(39s)
     stop_server(each(Stop.all))
     start(flags_for(2m))
@@ -553,7 +549,7 @@ test "at a slower pace, the time that has run counts for no more than it was" {
 }
 
 test "time that runs while the disk is full still counts" {
-  with_pace(1m, () => {
+  with_server(pace: 1m, () => {
     set_disk_fault(:full)
     wait(200s)
     expect tremors_so_far() == 0
@@ -575,11 +571,10 @@ test "a stop loses no more than it may, and a restart doesn't draw the wait agai
   pace = each(1s, 3s, 3m)
   length = pace * each(3, 9, 11, 19, 29) / 100
   how = each(Stop.all)
-  scenarios.run(main, autostart: false, () => {
+  var started = scenarios.now()
+  with_server(pace, () => {
     var first_stretch: Int? = none, kept = 0s
     for _ in 0..2 {
-      started = scenarios.now()
-      start(flags_for(pace))
       wait(length)
       stop_server(how)
       uptime = Duration.from_ms(scenarios.now() - started)
@@ -589,12 +584,15 @@ test "a stop loses no more than it may, and a restart doesn't draw the wait agai
       expect stretch == (first_stretch else stretch)
       (first_stretch, kept) = (stretch, elapsed)
       wait(pace)
+      started = scenarios.now()
+      start([])
     }
   })
 }
 
 test "the server doesn't start at a pace that's out of range" {
-  scenarios.run(main, autostart: false, () => {
+  with_server(() => {
+    send_sigterm()
     outcome = scenarios.run_command("--listen 127.0.0.1:8090 --pace {each("99ms", "25h")}")
     expect outcome.stderr == "error: --pace must be 100ms to 24h\n"
     expect outcome.exit_code == 2
@@ -602,7 +600,7 @@ test "the server doesn't start at a pace that's out of range" {
 }
 
 test "the server runs at the fastest pace" {
-  with_pace(100ms, () => {
+  with_server(pace: 100ms, () => {
     wait(1s)
     expect scenarios.stored_rows("tremors").size >= 7
   })
