@@ -1,5 +1,5 @@
 import random
-import ./games { ask, new_game, play, shake, told }
+import ./games { ask, new_game, shake, told }
 import ./protocol { Verb }
 
 const words = [
@@ -50,31 +50,4 @@ test "the guide and the help say that erase rubs out a line" {
     .list()
     .join(" ")
     .contains("rub out the line through them: erase")
-}
-
-// The seed decides the faults and the sources, and `secret` what Ann has done in private.
-fn game_with_secrets(seed: u64, secret: Int) -> State {
-  var state = new_game()
-  shake(edit state, 20)
-  shake(edit state, 4, seed)
-  for line in ["pick 21 I5 3 9", "publish 21", "pick 22 N11 0 {secret}", "predict K{secret}"] {
-    _ = play(edit state, "ann", line)
-  }
-
-  state
-}
-
-test "no query gives away the truth, or another observer's private work" (seed: u64) {
-  state = game_with_secrets(1, 5)
-  other_truth = game_with_secrets(seed, 9)
-  for verb in Verb.all {
-    for line in [Text(verb.name), "{verb.name} 21", "{verb.name} 22"] {
-      request = protocol.parse(line) catch _ { continue }
-      if request is not :query(_) or verb is :trace { continue }
-      expect ask(state, "bob", line) == ask(other_truth, "bob", line)
-    }
-  }
-
-  // Bob's own traces are meant to depend on the truth.
-  expect ask(state, "bob", "trace 22") == ask(game_with_secrets(1, 9), "bob", "trace 22")
 }

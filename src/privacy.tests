@@ -1,7 +1,7 @@
 // The proofs compare one reply at a time. These tests play whole games, from the lines that are
 // typed, and so would also catch a secret that gets out as time moves on.
 import random
-import ./games { new_game, play, shake, told }
+import ./games { new_game, play, play_all, publish_gap, shake, told }
 import ./protocol { Verb }
 
 // Every verb, and the arguments that are likeliest to get at Ann's work on this tremor.
@@ -79,6 +79,31 @@ test "apart from my traces, nothing tells where the faults or an open tremor's s
       .filter(line => not line.starts_with("trace") and not line.contains("N11 3"))
     expect_nobody_can_tell(edit a, edit b, lines)
   }
+}
+
+// Tremors 21 to 24 are open. The seed decides their faults and sources, and `secret` what Ann has
+// done in private.
+fn second_season(seed: u64, secret: Int) -> State {
+  var state = new_game()
+  shake(edit state, 20)
+  shake(edit state, 4, seed)
+  publish_gap(edit state, "ann", "21", "I5", 6, tolerance: 2)
+  play_all(edit state, "ann", ["pick 22 N11 0 {secret}", "predict K{secret}"])
+  state
+}
+
+// The tests above hide private work only in the first season, and pry only at the newest open
+// tremor.
+test "secrets are kept in a later season too, and for the older open tremors" (seed: u64) {
+  var a = second_season(1, secret: 5), b = second_season(seed, secret: 9)
+  expect_nobody_can_tell(edit a, edit b, [
+    "island", "status", "readings", "map", "survey", "predict", "faults", "scores",
+    "readings 21", "readings 22", "map 21", "map 22",
+  ])
+
+  // Bob's own traces are meant to depend on the truth.
+  expect games.ask(a, "bob", "trace 22")
+    == games.ask(second_season(1, secret: 9), "bob", "trace 22")
 }
 
 test "a closed tremor shows nothing of its sources but how its readings were judged" (seed: u64) {
