@@ -106,9 +106,9 @@ test "readings are published whole, though the connection drops during a slow sa
 // Call this just after a restless server's tremor. The wait is saved some 20 times before the next,
 // and faults in all of those would crowd out the ones in the tremor's own save.
 fn try_faults_at_the_next_tremor() {
-  (stretch, elapsed) = saved_wait()
+  saved = saved_wait()
   latest = scenarios.stored_rows("tremors").size
-  wait(restless * stretch / 300 - elapsed - 400ms)
+  wait(saved.length(restless) - saved.elapsed - 400ms)
   expect scenarios.stored_rows("tremors").size == latest
   simulate(() => wait(500ms))
 }

@@ -2,6 +2,7 @@
 // flags. The other tests that use them are in talk.tests, crashes.tests and waits.tests.
 import server/scenarios { send_sigterm, wait, write_bytes }
 import ./help
+import ./waits { Wait }
 
 with scenarios
 
@@ -48,12 +49,12 @@ pub fn ann_picks() -> Text {
   login
 }
 
-// The wait's stretch and its elapsed time, as a start would find them on the disk.
-pub fn saved_wait() -> (Int, Duration) {
+// The wait, as a start would find them on the disk.
+pub fn saved_wait() -> Wait {
   [row] = scenarios.stored_rows("waits") else panic("there's one wait at a time")
   [stretch, ms] = row.value.split_in(ascii_set(":,}")).filter_map(word => word.to_int())
     else panic("that isn't a wait")
-  (stretch, Duration.from_ms(ms))
+  Wait { stretch, elapsed: Duration.from_ms(ms) }
 }
 
 test "the server doesn't start at a pace that's out of range" {

@@ -1,4 +1,4 @@
-// Moves the island's time on.
+// Makes each tremor, and pays for the tremors and the season that it closes. waits.stet says when.
 import random { Rng }
 import ./calendar { TremorNumber }
 import ./dues { due, earned, earned_in, points_of, predicted, share }
@@ -8,27 +8,6 @@ import ./parts { Part }
 import ./scoring
 import ./sheets { Sheet }
 import ./state { State }
-import ./waits { Pace, Wait }
-
-// Keeps the wait that began with tremor `since`, or if it's over, makes the next tremor. Overdue
-// time isn't carried forward.
-pub fn pass_time(edit state: State, edit rng: Rng, since: TremorNumber, wait: Wait, pace: Pace) {
-  // A wait brings one tremor, however overdue it is, and none until it's over.
-  spec is_due = old state.latest == since and wait.is_over(pace)
-  claim state.latest == old state.latest + if is_due { 1 } else { 0 }
-  claim if state.latest == since and old state.latest == since {
-    state.waits.row(since) == some(wait)
-  }
-
-  // A save that seemed to fail may have ended this wait already.
-  if state.latest != since { return }
-  if wait.is_over(pace) {
-    state.waits.remove(since)
-    tremble(edit state, edit rng)
-  } else {
-    state.waits.put(since, wait)
-  }
-}
 
 // Makes the next tremor, along with all that it brings.
 pub fn tremble(edit state: State, edit rng: Rng) {

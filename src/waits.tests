@@ -154,7 +154,7 @@ test "a stop loses no more than it may, and a restart doesn't draw the wait agai
       stop_server(how)
       uptime = Duration.from_ms(scenarios.now() - started)
 
-      (stretch, elapsed) = saved_wait()
+      Wait { stretch, elapsed } = saved_wait()
       expect length - max(pace / 10, 250ms) <= elapsed - kept <= uptime
       expect stretch == (first_stretch else stretch)
       (first_stretch, kept) = (stretch, elapsed)
