@@ -111,7 +111,7 @@ pub fn perform(edit state: State, name: Name, action: Action) -> Text {
     :pick(part, station, pick) => desk.pick(edit state, name, part, station, pick)
     :publish(part, station) => desk.publish(edit state, name, part, station)
     :predict(corners) => predictions.predict(edit state, name, corners)
-    :erase(corners) => predictions.erase(edit state, name, corners)
+    :erase(erasure) => predictions.erase(edit state, name, erasure)
   }
 }
 

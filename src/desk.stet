@@ -112,7 +112,7 @@ fn post_picks(
   stations: [Square],
 ) -> Text {
   claim adds_only_picks_on(board, old board, old sheet, part, name)
-  claim sheet.has_the_same_picks(old sheet, 1 - part.rank)
+  claim sheet.has_the_same_picks(old sheet, parts.other_rank(part.rank))
 
   var lines = List<Text>()
   for station in stations {

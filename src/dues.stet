@@ -19,10 +19,11 @@ pub spec fn earned(state: State, tremor: TremorNumber, name: Name) -> Int {
 
 pub spec fn earned_in(state: State, part: Part, name: Name) -> Int {
   truth = state.tremors.row(part.tremor) else return 0
-  state.board.readings_of(part).sum(reading => share(reading, part.rank, truth, name))
+  state.board.readings_of(part).sum(reading => earned_for(reading, part.rank, truth, name))
 }
 
-pub spec fn share(reading: Reading, rank: Rank, truth: Tremor, name: Name) -> Int {
+// What one reading is worth to an observer, which is nothing if it's someone else's.
+pub spec fn earned_for(reading: Reading, rank: Rank, truth: Tremor, name: Name) -> Int {
   if reading.observer == name { scoring.reading_worth(reading.ring, rank, truth) } else { 0 }
 }
 

@@ -10,6 +10,12 @@ pub type Rank = Int where 0 <= it <= 1
 pub const main_rank: Rank = 0
 pub const second_rank: Rank = 1
 
+pub fn other_rank(rank: Rank) -> Rank {
+  claim result != rank
+
+  if rank == main_rank { second_rank } else { main_rank }
+}
+
 // Players write tremor 7's parts as 7 and 7b.
 pub data Part { tremor: TremorNumber, rank: Rank }
 

@@ -12,9 +12,14 @@ pub fn predict(edit state: State, name: Name, corners: [Square]) -> Text {
   show(state, name)
 }
 
-// With no corners, this erases it all.
-pub fn erase(edit state: State, name: Name, corners: [Square]) -> Text {
-  squares = if corners.is_empty() { island.all_squares() } else { island.path(corners) }
+pub type Erasure = all | line(corners: List<Square>)
+
+pub fn erase(edit state: State, name: Name, erasure: Erasure) -> Text {
+  squares = match erasure {
+    :all => island.all_squares()
+    :line(corners) => island.path(corners)
+  }
+
   state.edit_observer(name, observer => observer.erase(squares))
   show(state, name)
 }

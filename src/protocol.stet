@@ -4,6 +4,7 @@ import ./choices { Choice, Selector }
 import ./island { Square }
 import ./observers { Name }
 import ./parts { Part, Rank }
+import ./predictions { Erasure }
 import ./refusal { Refusal }
 import ./seismogram { Arrivals }
 import ./sheets { Pick }
@@ -61,7 +62,7 @@ pub type Action =
   | pick(Part, Square, Pick)
   | publish(Part, Square?)
   | predict(corners: List<Square>)
-  | erase(corners: List<Square>)
+  | erase(Erasure)
 
 pub fn parse(line: [u8]) -> Request {
   text = line.utf8_lossy().lower_ascii()
@@ -91,8 +92,8 @@ pub fn parse(line: [u8]) -> Request {
     (:survey, choice) => :query(:survey(parse_choice(choice)))
     (:predict, []) => :query(:prediction)
     (:predict, corners) => :action(:predict(corners.map(word => parse_square(word))))
-    (:erase, ["all"]) => :action(:erase([]))
-    (:erase, [_, ..]) => :action(:erase(words[1..].map(word => parse_square(word))))
+    (:erase, ["all"]) => :action(:erase(:all))
+    (:erase, [_, ..]) => :action(:erase(:line(words[1..].map(word => parse_square(word)))))
     (:faults, []) => :query(:last_faults)
     (:scores, []) => :query(:scores)
     (:practice, []) => :query(:practice(1))

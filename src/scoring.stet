@@ -45,13 +45,13 @@ pub fn judge(ring: Ring, rank: Rank, tremor: Tremor) -> Judgment {
   claim (result is :sound) == is_sound(ring, rank, tremor)
   claim (result is :no_second_quake) == (rank == parts.second_rank and tremor.sources.size < 2)
   claim if result is :wrong_part | :missed {
-    (result is :wrong_part) == fits_source(ring, 1 - rank, tremor)
+    (result is :wrong_part) == fits_source(ring, parts.other_rank(rank), tremor)
   }
 
   own = tremor.sources.get(rank)
   if own is some(source) and ring.fits(source.square) { return :sound }
   if own is none and rank == parts.second_rank { return :no_second_quake }
-  if not (tremor.sources.get(1 - rank) is some(other) and ring.fits(other.square)) {
+  if not (tremor.sources.get(parts.other_rank(rank)) is some(other) and ring.fits(other.square)) {
     return :missed
   }
 

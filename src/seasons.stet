@@ -1,7 +1,7 @@
 // Makes each tremor, and pays for the tremors and the season that it closes. waits.stet says when.
 import random { Rng }
 import ./calendar { TremorNumber }
-import ./dues { due, earned, earned_in, points_of, predicted, share }
+import ./dues { due, earned, earned_for, earned_in, points_of, predicted }
 import ./geology
 import ./observers { Name }
 import ./parts { Part }
@@ -104,7 +104,7 @@ fn pay(edit state: State, part: Part) {
     invariant every name: Name {
       points_of(state, name)
         == points_of(old state, name)
-          + readings[..done].sum(paid => share(paid, part.rank, truth, name))
+          + readings[..done].sum(paid => earned_for(paid, part.rank, truth, name))
     }
 
     points = scoring.reading_points(reading.ring, part.rank, truth)

@@ -21,11 +21,12 @@ const fair_share = 30
 // Stands for an IPv4 address or an IPv6 /48, and is the same after a restart.
 pub type Origin = u64
 
-pub data Share { names: Int }
+// How many names one address has taken.
+pub data ShareOfNames { names: Int }
 
 pub type State {
   pub observers: store.Table<Name, Observer> = store.Table(),
-  pub shares: store.Table<Origin, Share> = store.Table(),  // These aren't tied to the names.
+  pub shares: store.Table<Origin, ShareOfNames> = store.Table(),  // These don't say which names.
   pub latest: TremorNumber = 0,
   pub board: Board = Board(),
   pub revealed_faults: List<Square> = [],  // These are the last season's.
@@ -117,7 +118,7 @@ pub fn State.join(edit self, name: Name, key: Str, origin: Origin) {
   if @observers.size() >= max_observers { fail Refusal.island_full }
   taken = @shares.get(origin)?.names else 0
   if @observers.size() >= unreserved_names and taken >= fair_share { fail Refusal.share_taken }
-  @shares.put(origin, Share { names: taken + 1 })
+  @shares.put(origin, ShareOfNames { names: taken + 1 })
   @observers.insert(name, Observer(key))
 }
 
