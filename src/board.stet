@@ -4,13 +4,11 @@ import ./calendar { TremorNumber }
 import ./island { Square }
 import ./locate { Reading }
 import ./observers { Name }
+import ./old_islands
 import ./parts { Part }
 import ./waves { Ring }
 
 pub type Key = (Part, Int)
-
-// What was published before tremors had parts belongs to the main one.
-fn in_main_part(old: (TremorNumber, Int)) -> Key? { (parts.main_of(old.0), old.1) }
 
 pub data Indexes { trace: store.Index<(Part, Name, Int, Int)> }
 
@@ -26,7 +24,10 @@ pub type Board {
   pub readonly readings: store.Table<Key, Reading, store.InMemory, Indexes> = store.Table(),
 }
 
-pub Board is store.Tables { readings as store.key_version(2, by: in_main_part) }
+// The key's version is only for old islands. See old_islands.stet.
+pub Board is store.Tables {
+  readings as store.key_version(2, by: old_islands.in_main_part)
+}
 
 pub fn Board.new() -> Board { Board {} }
 

@@ -1,8 +1,10 @@
 // Helpers that play on a plain State, with no server.
 import random
+import ./calendar { TremorNumber }
 import ./commands
 import ./geology { Source, Tremor }
 import ./island { Square }
+import ./news
 import ./observers { Name }
 import ./protocol
 import ./seasons
@@ -117,6 +119,12 @@ pub fn game_with(readings: [(Text, Int, Int)]) -> State {
   }
 
   state
+}
+
+// The lines of news about closed tremors, for someone who was last told of this one.
+pub fn closings(state: State, name: Name, last_told: TremorNumber) -> List<Text> {
+  lines = news.since(state, name, last_told).lines().map(line => Text(line))
+  lines.filter(line => line.contains(" has closed."))
 }
 
 pub fn last_line(reply: Str) -> Text { reply.lines().last() else panic("no reply") }

@@ -2,6 +2,7 @@
 import random { Rng }
 import server/store
 import ./island { Square, squared_distance }
+import ./old_islands
 
 const fault_count = 2
 const blast_chance = 0.2
@@ -20,17 +21,11 @@ pub data Source { cause: Cause, square: Square, start: Int, strength: F64 }
 // the noise, so that a trace looks the same each time that it's drawn.
 pub data Tremor { sources: List<Source>, noise_seed: u64, predates_parts: Bool = false }
 
-// A tremor that was saved before there were parts keeps the rule that it was read under.
+// This line and `predates_parts` are only for old islands. See old_islands.stet.
 pub Tremor is store.Row {
   version = 2
-  fn upgrade(take old: TremorV1) -> Tremor {
-    Tremor { sources: old.sources, noise_seed: old.noise_seed, predates_parts: true }
-  }
+  fn upgrade(take old: old_islands.TremorV1) -> Tremor { old.upgraded() }
 }
-
-data TremorV1 { sources: List<Source>, noise_seed: u64 }
-
-pub TremorV1 is store.Row
 
 // Returns the squares that the faults run under. The faults may cross.
 pub fn new_faults(edit rng: Rng) -> List<Square> {

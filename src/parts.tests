@@ -1,10 +1,8 @@
 // One game with a second quake, in stages that follow each other.
 import random
-import ./games { ask, island_of, play, play_all, quake, settle, shake, shake_with, told }
-import ./geology { Tremor }
+import ./games { ask, closings, island_of, play, play_all, quake, settle, shake, shake_with, told }
 import ./observers { Name }
 import ./state { State }
-import ./news
 
 fn after_tremor_1() -> State {
   var state = island_of([("ann", "I5 U9 G17"), ("bob", "N11")])
@@ -144,12 +142,6 @@ test "the status shows a second part once it has a reading, or I've picked it" {
   ]
 }
 
-// The lines of news about closed tremors, for someone who was last told of this one.
-fn closings(state: State, name: Name, last_told: Int) -> List<Text> {
-  lines = news.since(state, name, TremorNumber(last_told)).lines().map(line => Text(line))
-  lines.filter(line => line.contains(" has closed."))
-}
-
 fn scores_of(state: State) -> List<Int> {
   [state.observer("ann").total_points, state.observer("bob").total_points]
 }
@@ -181,28 +173,6 @@ test "each part is judged by its own source, and has its own line of news" {
   expect scores_of(state) == [32, -6]
   expect closings(state, "ann", 4).map(line => Text(line.cut_text(" has").0))
     == ["* Tremor 1", "* Tremor 1b", "* Tremor 2", "* Tremor 2b"]
-}
-
-// At N11, the main source's gap is 8, and the second quake's is 6.
-test "a tremor from before there were parts keeps the old rule, for its main readings alone" {
-  (part, gap, new_rule, old_rule) = each(
-    ("1", 9, "sound, +5", "sound, +5"),
-    ("1", 6, "wrong part, -3", "sound, +5"),
-    ("1", 30, "missed, -3", "missed, -3"),
-    ("1b", 6, "sound, +5", "sound, +5"),
-    ("1b", 9, "wrong part, -3", "wrong part, -3"),
-    ("1b", 30, "missed, -3", "missed, -3"),
-  )
-  predates_parts = each(false, true)
-  var state = after_tremor_1()
-  state.tremors.put(1, Tremor { ..state.tremor(1), predates_parts })
-  play_all(edit state, "bob", ["pick {part} N11 0 {gap} 1", "publish {part}"])
-  shake(edit state, 4)
-
-  judgment = if predates_parts { old_rule } else { new_rule }
-  expect closings(state, "bob", 4) == ["* Tremor {part} has closed. Your readings: N11 {judgment}."]
-  expect ask(state, none, "readings {part}").ends_with("({judgment})")
-  expect scores_of(state)[1] == if judgment.starts_with("sound") { 5 } else { -3 }
 }
 
 test "a refusal names the part, unless it's of a trace" {

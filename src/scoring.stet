@@ -3,6 +3,7 @@ must only panic explicitly
 
 import ./geology { Tremor }
 import ./island { Square, Symbol, squared_distance }
+import ./old_islands
 import ./parts { Rank }
 import ./waves { Ring }
 
@@ -12,12 +13,9 @@ pub spec fn fits_source(ring: Ring, rank: Int, tremor: Tremor) -> Bool {
   tremor.sources.get(rank) is some(source) and waves.is_within_tolerance(ring, source.square)
 }
 
-// A reading has to fit its own part's source. An old tremor's main reading may fit either.
+// A reading has to fit its own part's source, unless its tremor is from an old island.
 pub spec fn is_sound(ring: Ring, rank: Rank, tremor: Tremor) -> Bool {
-  fits_source(ring, rank, tremor)
-    or (tremor.predates_parts
-      and rank == parts.main_rank
-      and fits_source(ring, parts.second_rank, tremor))
+  fits_source(ring, rank, tremor) or old_islands.is_sound_by_the_old_rule(ring, rank, tremor)
 }
 
 // These two give the amounts that the guide promises, apart from the code that pays them.
@@ -55,7 +53,7 @@ pub fn judge(ring: Ring, rank: Rank, tremor: Tremor) -> Judgment {
     return :missed
   }
 
-  if tremor.predates_parts and rank == parts.main_rank { :sound } else { :wrong_part }
+  if old_islands.forgives_the_wrong_part(rank, tremor) { :sound } else { :wrong_part }
 }
 
 // A tighter tolerance earns more, from 1 point up to 5.
@@ -74,14 +72,6 @@ pub proof fn an_exact_reading_always_earns_points(ring: Ring, rank: Rank, tremor
 
   // This is the reason: an exact gap fits the place that shook.
   waves.a_ring_agrees_with_the_paper(ring, tremor.sources[rank].square)
-}
-
-// Before there were parts, a reading was sound if it fit any source, and was otherwise missed.
-pub proof fn an_old_judgment_stands(ring: Ring, tremor: Tremor) {
-  require tremor.predates_parts and tremor.sources.size <= 2
-
-  spec was_sound = any source in tremor.sources { waves.is_within_tolerance(ring, source.square) }
-  claim judge(ring, parts.main_rank, tremor) == if was_sound { :sound } else { :missed }
 }
 
 pub table Accuracy | points: Int | symbol: Symbol | description: Str {

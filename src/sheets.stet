@@ -45,6 +45,7 @@ pub fn Stage.description(self) -> Str {
 // A trace has a stage for each of the tremor's parts.
 pub data Trace { station: Square, main: Stage = :blank, second: Stage = :blank }
 
+// Old islands saved `main` under this name, from when it was the only stage. See old_islands.stet.
 pub Trace is store.Row { main as "stage" }
 
 pub fn Trace.stage(self, rank: Rank) -> Stage {
