@@ -49,7 +49,7 @@ pub fn ann_picks() -> Text {
   login
 }
 
-// The wait, as a start would find them on the disk.
+// The wait, as a start would find it on the disk.
 pub fn saved_wait() -> Wait {
   [row] = scenarios.stored_rows("waits") else panic("there's one wait at a time")
   [stretch, ms] = row.value.split_in(ascii_set(":,}")).filter_map(word => word.to_int())
